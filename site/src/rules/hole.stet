@@ -1,0 +1,74 @@
+// A hole's shots, and how it ended. Its score is never stored, so it can't disagree with them.
+import json { Json }
+import ./shot { Shot }
+
+pub type Ending = open | holed | abandoned
+
+pub type Hole { pub readonly shots: List<Shot> = [], pub readonly ending: Ending = :open }
+  // The ball can't be in the cup before it has been hit.
+  claim if @ending == :holed { @shots.size > 0 }
+
+pub Hole is Json
+
+pub fn Hole.new() -> Hole { Hole {} }
+
+pub fn Hole.is_finished(self) -> Bool { @ending == :holed }
+
+pub fn Hole.is_started(self) -> Bool { @ending != :open or not @shots.is_empty() }
+
+// The strokes that are logged so far, which aren't a score until the ball is holed.
+pub fn Hole.strokes(self) -> Int {
+  claim result == @shots.size + @shots.sum(shot => shot.penalties)
+
+  var total = 0
+  for shot in @shots { total += shot.strokes() }
+  total
+}
+
+pub fn Hole.score(self) -> Int? {
+  claim (result is none) == (@ending != :holed)
+  claim if result is some(score) { score == @shots.size + @shots.sum(shot => shot.penalties) }
+
+  if @is_finished() { @strokes() } else { none }
+}
+
+pub type Change =
+  | add(Shot)
+  | correct(position: Int, shot: Shot)
+  | insert(position: Int, shot: Shot)
+  | remove(position: Int)
+  | hole_out
+  | abandon
+  | reopen
+
+// Returns false if the change makes no sense for this hole, as when it's sent twice.
+pub fn Hole.apply(edit self, change: Change) -> Bool {
+  claim result or identical(self, old self)
+
+  // The only way to finish a hole is to hole out while it's open.
+  claim if @ending == :holed and old @ending != :holed {
+    change == :hole_out and old @ending == :open
+  }
+
+  // An abandoned hole stays abandoned until she asks to reopen it.
+  claim if old @ending == :abandoned and change != :reopen { @ending == :abandoned }
+  claim if change is :add(shot) and old @ending == :open { @shots == old @shots + [shot] }
+  claim if change is :hole_out | :abandon | :reopen { @shots == old @shots }
+
+  match change {
+    :add(shot) if @ending == :open => @shots.push(shot)
+    :correct(position, shot) if 0 <= position < @shots.size => @shots[position] = shot
+    :insert(position, shot) if 0 <= position < @shots.size => @shots.insert(position, shot)
+    :remove(position) if 0 <= position < @shots.size => {
+      // Without the shot that went in, nothing says that the one before it did.
+      if @ending == :holed and position == @shots.size - 1 { @ending = :open }
+      _ = @shots.remove(position)
+    }
+    :hole_out if @ending == :open and not @shots.is_empty() => @ending = :holed
+    :abandon if @ending == :open => @ending = :abandoned
+    :reopen if @ending != :open => @ending = :open
+    else => return false
+  }
+
+  true
+}
