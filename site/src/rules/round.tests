@@ -1,0 +1,33 @@
+import ./helpers { hole_of, round_of }
+
+const bogey = "380t 140r+1 12g 2g in"
+
+test "a finished round's score is the sum of its holes" {
+  round = round_of(List.filled(8, bogey[..]) + ["150t 4g in"])
+  expect (round.score(), round.over_par()) == (some(42), 7)
+}
+
+test "one abandoned hole leaves the round without a score" {
+  round = round_of(List.filled(8, bogey[..]) + ["150t 20s 20s x"])
+  expect round.score() is none
+  expect (round.count_finished(), round.count_abandoned(), round.count_open()) == (8, 1, 0)
+  expect (round.finished_strokes(), round.over_par()) == (40, 8)
+}
+
+test "par goes by the hole's length until it's chosen" {
+  pars = ["230", "231", "440", "441"].map(line => CardHole { play: hole_of(line) }.par() else 0)
+  expect pars == [3, 4, 4, 5]
+  expect CardHole { play: hole_of("420"), chosen_par: 5 }.par() == 5
+  expect CardHole {}.par() is none
+}
+
+test "the next open hole skips those that have ended, and wraps round" {
+  round = round_of(["380"] + List.filled(6, bogey[..]) + ["x", bogey])
+  expect round.next_open(3) == 0
+  expect round_of(List.filled(9, bogey[..])).next_open(0) is none
+}
+
+test "rounds are ordered by their dates, and not by when they were entered" {
+  rounds = in_order([round_of([], day: 20), round_of([], day: 3), round_of([], day: 11)])
+  expect rounds.map(round => round.date.day) == [3, 11, 20]
+}

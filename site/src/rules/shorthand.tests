@@ -1,0 +1,40 @@
+fn logged(line: Str, first_surface: Surface = :tee) -> Hole {
+  var hole = Hole()
+  log_line(edit hole, line, first_surface)
+  hole
+}
+
+test "a whole hole is read from one line" {
+  hole = logged(" 380T, 140r+1  12g in")
+  expect hole.shots == [
+    Shot { surface: :tee, distance: 380 },
+    Shot { surface: :rough, distance: 140, penalties: 1 },
+    Shot { surface: :green, distance: 12 },
+  ]
+  expect hole.score() == 4
+}
+
+test "shots without letters take the chosen surface, and then the likely ones" {
+  expect logged("480 260 90 20 3").shots.map(shot => shot.surface.name).join(" ")
+    == "tee fairway fairway green green"
+  expect logged("30", first_surface: :sand).shots == [Shot { surface: :sand, distance: 30 }]
+}
+
+expect logged("380 x").ending == :abandoned
+expect logged("  ") fails Mistake.empty
+expect logged("0") fails Mistake.bad_distance
+expect logged("1000f") fails Mistake.bad_distance
+expect logged("in") fails Mistake.out_of_order
+expect logged("150 x in") fails Mistake.out_of_order
+expect logged("150 in 3g") fails Mistake.out_of_order
+
+test "anything else is refused by name" {
+  word = each("g", "12q", "-5", "1.5", "12ft", "90+", "90+5", "+1", "é", "99999999999999999999")
+  expect logged("380 {word}") fails Mistake.bad_word(_)
+}
+
+test "any shots read back from their shorthand" (first: Shot, rest: List<Shot>) {
+  shots = [first] + rest
+  words = shots.map(shot => "{shot.distance}{letter(shot.surface)}+{shot.penalties}")
+  expect logged(words.join(" ")).shots == shots
+}
