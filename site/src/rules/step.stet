@@ -1,0 +1,53 @@
+// A step is a shot whose outcome is known. Everything that the page learns, it learns from steps.
+import ./hole { Hole }
+import ./round { Round }
+import ./shot { Penalties }
+import ./situation { Situation, situation_of }
+
+pub type Outcome = holed | at(Situation)
+
+pub data Step { from: Situation, to: Outcome, penalties: Penalties }
+
+pub fn Step.strokes(self) -> Int { 1 + @penalties }
+
+// A shot ends where the next one starts. So the last shot of a hole that wasn't finished has no
+// outcome and makes no step, while the shots before it count as any others do.
+pub fn steps_of(hole: Hole) -> List<Step> {
+  claim result.size
+    == if hole.ending == :holed { hole.shots.size } else { max(hole.shots.size - 1, 0) }
+  claim every position, step in result {
+    step.from == situation_of(hole.shots[position])
+      and step.penalties == hole.shots[position].penalties
+      and step.to
+        == if position + 1 < hole.shots.size {
+          Outcome.at(situation_of(hole.shots[position + 1]))
+        } else {
+          Outcome.holed
+        }
+  }
+
+  // A hole that she abandoned never teaches the page that a ball went in.
+  claim if hole.ending != :holed {
+    every step in result { step.to != :holed }
+  }
+
+  var steps = List<Step>()
+  for position, shot in hole.shots {
+    to: Outcome = match hole.shots.get(position + 1) {
+      some(next) => :at(situation_of(next))
+      none if hole.is_finished() => :holed
+      none => break
+    }
+
+    steps.push(Step { from: situation_of(shot), to, penalties: shot.penalties })
+  }
+
+  steps
+}
+
+pub fn steps_in(round: Round) -> List<Step> { round.holes.flat_map(hole => steps_of(hole.play)) }
+
+// The holes that have at least one step, finished or not. Figures "per round" scale these to 18.
+pub fn count_played(round: Round) -> Int {
+  round.holes.count(hole => not steps_of(hole.play).is_empty())
+}
