@@ -2,6 +2,7 @@ import time { Date }
 import ./hole { Hole }
 import ./round { CardHole, Round }
 import ./shorthand
+import ./situation { Situation, situation_of }
 
 pub fn hole_of(line: Str) -> Hole {
   var hole = Hole()
@@ -17,4 +18,38 @@ pub fn round_of(lines: [Str], day: Int = 1) -> Round {
 
   date = Date.of(2026, 3, day) else panic("March has no such day")
   Round { id: "round-{day}", course: "Heath", date, holes }
+}
+
+pub fn place(word: Str) -> Situation { situation_of(hole_of(word).shots[0]) }
+
+pub fn is_near(actual: F64, expected: F64) -> Bool { (actual - expected).abs() < 0.000001 }
+
+// A generated hole. Its few spots make its shots share situations with other holes'.
+pub data AnyHole { shots: [(Spot, Bool); 4], size: HoleSize, is_abandoned: Bool }
+pub type HoleSize = Int where 1 <= it <= 4
+
+pub table Spot | word: Str {
+  tee          | "380t"
+  fairway      | "140f"
+  trees        | "180w"
+  rough        | "15r"
+  sand         | "15s"
+  lag          | "30g"
+  tap_in       | "2g"
+}
+
+pub fn AnyHole.line(self) -> Text {
+  words =
+    @shots[..@size].map(((spot, is_penalized)) => "{spot.word}+{if is_penalized { 1 } else { 0 }}")
+  "{words.join(" ")} {if @is_abandoned { "x" } else { "in" }}"
+}
+
+pub fn rounds_of(holes: [AnyHole]) -> List<Round> {
+  var rounds = List<Round>()
+  for chunk in holes.chunks(9) {
+    lines = chunk.map(hole => hole.line())
+    rounds.push(round_of(lines.map(line => line[..])))
+  }
+
+  rounds
 }

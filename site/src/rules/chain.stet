@@ -1,0 +1,100 @@
+// How situations lead to one another, and how many strokes each takes to finish.
+//
+// The strokes from a situation are the average, over her shots from there, of what the shot cost
+// plus the strokes from where it ended. That's one equation for each situation, and they're solved
+// together, since a bunker shot can lead back to the bunker.
+import ./linear { Equation }
+import ./round { Round }
+import ./shot { Surface }
+import ./situation { Situation, all_situations, situation_count }
+import ./step { Outcome, Step, steps_in }
+
+// A guess counts as this many shots in each situation. It keeps one lucky shot from being taken as
+// usual, and gives an answer for a situation that she has never got out of.
+pub const guess_weight = 2.0
+
+// These are rough figures, band by band, for someone who scores in the low nineties.
+const fairway_guesses: List<F64> = [2.6, 2.85, 3.2, 3.55, 3.95, 4.35, 4.75, 5.1, 5.5, 6.1]
+const green_guesses: List<F64> = [1.1, 1.5, 1.8, 2.0, 2.2, 2.5]
+
+pub fn starting_guess(situation: Situation) -> F64 {
+  if situation.surface == :green { return green_guesses[situation.band] }
+  fairway_guesses[situation.band] + extra_strokes(situation.surface)
+}
+
+table extra_strokes(surface: Surface) -> F64 {
+  :rough => 0.15
+  :sand  => 0.4
+  :trees => 0.6
+  else   => 0.0
+}
+
+// How many times she has made each step.
+pub type Chain { pub readonly counts: Map<Step, Int> }
+
+pub fn learn(rounds: [Round]) -> Chain {
+  var counts = Map<Step, Int>()
+  for round in rounds {
+    for step in steps_in(round) { counts.get_or_insert(step, 0) += 1 }
+  }
+
+  Chain { counts }
+}
+
+pub fn Chain.shots_from(self, situation: Situation) -> Int {
+  var shots = 0
+  for step, count in @counts {
+    if step.from == situation { shots += count }
+  }
+
+  shots
+}
+
+pub data Lead { to: Outcome, shots: Int, penalties: Int }
+
+// Where her shots from a situation have ended, most often first.
+pub fn Chain.leads_from(self, situation: Situation) -> List<Lead> {
+  var leads = Map<Outcome, Lead>()
+  for step, count in @counts {
+    if step.from != situation { continue }
+    edit lead = leads.get_or_insert(step.to, Lead { to: step.to, shots: 0, penalties: 0 })
+    lead.shots += count
+    lead.penalties += count * step.penalties
+  }
+
+  leads.values().sorted_by(lead => -lead.shots)
+}
+
+// The strokes that it takes to finish from each situation.
+pub type Forecast { strokes: List<F64> }
+
+pub fn Forecast.from(self, situation: Situation) -> F64 { @strokes[situation.index()] }
+
+pub fn Forecast.after(self, outcome: Outcome) -> F64 {
+  match outcome {
+    :holed => 0.0
+    :at(situation) => @from(situation)
+  }
+}
+
+pub fn Chain.forecast(self) -> Forecast { @forecast_if(_ => 1.0) }
+
+// The forecast if each step happened `scale` times as often as it has.
+pub fn Chain.forecast_if(self, scale: fn(Step) -> F64) -> Forecast {
+  var equations = all_situations.map(guess_equation)
+  for step, count in @counts {
+    weight = F64(count) * scale(step)
+    edit equation = equations[step.from.index()]
+    equation.coefficients[step.from.index()] += weight
+    equation.total += weight * F64(step.strokes())
+    if step.to is :at(next) { equation.coefficients[next.index()] -= weight }
+  }
+
+  Forecast { strokes: linear.solve(equations) }
+}
+
+fn guess_equation(situation: Situation) -> Equation {
+  var coefficients = List.filled(situation_count, 0.0)
+  coefficients[situation.index()] = guess_weight
+  Equation { coefficients, total: guess_weight * starting_guess(situation) }
+}
