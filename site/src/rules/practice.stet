@@ -1,0 +1,147 @@
+// Estimates the strokes that practice would save.
+//
+// A modest gain means the same in every part of the game: a share of her misses turn into shots
+// like her own good ones from the same situation. The chain is then solved again, so a saving
+// includes the chips and putts that would no longer be needed.
+import ./area { Area, area_of, is_miss }
+import ./chain { Chain, Forecast }
+import ./gains { Strokes, rounded }
+import ./round { Round }
+import ./situation { Situation, all_situations, situation_count }
+import ./step { Step, steps_of }
+
+// The share of misses that practice mends.
+pub type Percent = Int where 0 <= it <= 100
+
+// Some shots from one situation, with the strokes that they and all that followed them usually
+// take.
+type Group { shots: Int = 0, strokes: F64 = 0.0 }
+
+fn Group.average(self) -> F64 { @strokes / F64(@shots) }
+
+type Split { good: Group = Group {}, missed: Group = Group {} }
+
+// It's zero where she has no good shot to copy, or where her misses have done no worse.
+fn Split.cost_of_misses(self) -> F64 {
+  if @good.shots == 0 or @missed.shots == 0 { return 0.0 }
+  max(0.0, @missed.average() - @good.average()) * F64(@missed.shots)
+}
+
+// All that has been learned from some rounds.
+pub type Game {
+  pub readonly chain: Chain,
+  pub readonly forecast: Forecast,
+  starts: List<Situation>,  // Where each hole that she played began.
+  splits: List<Split>,      // One for each situation.
+}
+
+pub fn Game.new(rounds: [Round]) -> Game {
+  learned = chain.learn(rounds)
+  forecast = learned.forecast()
+  starts =
+    rounds.flat_map(round => round.holes.filter_map(hole => steps_of(hole.play).first()?.from))
+  Game { splits: split_shots(learned, forecast), chain: learned, forecast, starts }
+}
+
+fn split_shots(learned: Chain, forecast: Forecast) -> List<Split> {
+  var splits = List.filled(situation_count, Split {})
+  for step, count in learned.counts {
+    edit split = splits[step.from.index()]
+    edit group = if is_miss(step) { split.missed } else { split.good }
+    group.shots += count
+    group.strokes += F64(count) * (F64(step.strokes()) + forecast.after(step.to))
+  }
+
+  splits
+}
+
+pub fn Game.holes_played(self) -> Int { @starts.size }
+
+fn Game.per_round(self, amount: F64) -> F64 {
+  if @starts.is_empty() { 0.0 } else { amount * 18.0 / F64(@starts.size) }
+}
+
+fn Game.round_under(self, forecast: Forecast) -> F64 {
+  @per_round(@starts.sum(start => forecast.from(start)))
+}
+
+// Her expected score for 18 holes like those that she has played.
+pub fn Game.usual_round(self) -> F64 { @round_under(@forecast) }
+
+// The strokes saved in 18 holes by improving all of these parts at once.
+pub fn Game.saving(self, areas: [Area], mended: Percent) -> Strokes {
+  improved = @chain.forecast_if(step => if areas.has(area_of(step.from)) {
+    @scale(step, mended)
+  } else {
+    1.0
+  })
+
+  rounded(@usual_round() - @round_under(improved))
+}
+
+// The good shots take on exactly the weight that the misses give up.
+fn Game.scale(self, step: Step, mended: Percent) -> F64 {
+  split = @splits[step.from.index()]
+  if split.cost_of_misses() == 0.0 { return 1.0 }
+
+  share = F64(mended) / 100.0
+  if is_miss(step) {
+    1.0 - share
+  } else {
+    1.0 + share * F64(split.missed.shots) / F64(split.good.shots)
+  }
+}
+
+pub data Opportunity {
+  key area: Area,
+  saving: Strokes,
+  shots: Int,
+  misses: Int,
+  misses_per_round: F64,
+  focus: Situation?,  // The situation whose misses cost the most in all.
+}
+
+// Every part of the game, with the one that would save the most first.
+pub fn Game.opportunities(self, mended: Percent) -> List<Opportunity> {
+  claim result.size == Area.all.size
+  claim every later in 1..result.size {
+    result[later - 1].saving.units >= result[later].saving.units
+  }
+
+  Area.all.map(area => @opportunity(area, mended)).sorted_by(it => -it.saving.units)
+}
+
+fn Game.opportunity(self, area: Area, mended: Percent) -> Opportunity {
+  situations = all_situations.filter(situation => area_of(situation) == area)
+  misses = situations.sum(it => @splits[it.index()].missed.shots)
+  costly = situations.filter(it => @splits[it.index()].cost_of_misses() > 0.0)
+
+  Opportunity {
+    area,
+    saving: @saving([area], mended),
+    shots: misses + situations.sum(it => @splits[it.index()].good.shots),
+    misses,
+    misses_per_round: @per_round(F64(misses)),
+    focus: costly.max_by(it => @splits[it.index()].cost_of_misses()),
+  }
+}
+
+// None if she has no misses that are known to cost anything.
+pub fn Game.best_practice(self, mended: Percent) -> Area? {
+  best = try @opportunities(mended).first()
+  if best.saving > 0.00 { best.area } else { none }
+}
+
+pub const holes_for_confidence = 54
+
+pub type Confidence = too_early | mixed | consistent
+
+// Deals the rounds into two piles in turn, and asks whether each pile alone gives the same advice.
+pub fn confidence(rounds: [Round], advice: Area, mended: Percent) -> Confidence {
+  played = rounds.filter(round => step.count_played(round) > 0)
+  if played.sum(step.count_played) < holes_for_confidence { return :too_early }
+
+  var piles = [List<Round>(), List<Round>()]
+  for position, round in played { piles[position % 2].push(round) }
+  if piles.all(pile => Game(pile).best_practice(mended) == advice) { :consistent } else { :mixed }
+}

@@ -1,0 +1,49 @@
+import ./helpers { AnyHole, is_near, place, round_of, rounds_of }
+
+const green_hit = "140t 15g 2g in"
+const green_missed = "140t 15r 15g 2g in"
+const three_putts = "140t 15g 5g 2g in"
+
+fn savings(game: Game, mended: Percent) -> List<(Area, Strokes)> {
+  game.opportunities(mended).filter(it => it.saving != 0.00).map(it => (it.area, it.saving))
+}
+
+test "a saving is the misses that are mended, times what each one costs" {
+  // With so many rounds the guesses count for nothing. In 18 holes, 9 missed greens cost a stroke
+  // each, and so do 4.5 poor first putts. No chip or five-footer was ever good, so those save
+  // nothing.
+  game = Game(List.filled(5000, round_of([green_hit, green_missed, green_missed, three_putts])))
+  expect savings(game, 20) == [(Area.approach, 1.80), (Area.putting, 0.90)]
+  expect savings(game, 50) == [(Area.approach, 4.50), (Area.putting, 2.25)]
+  expect game.saving(Area.all, 20) == 2.70
+  expect rounded(game.usual_round()) == 67.50
+}
+
+test "an opportunity counts its shots and misses, and names the costliest situation" {
+  game = Game([round_of([green_hit, green_missed, "90t 15g x", "90t+2 15r x", "90t x"])])
+  best = game.opportunities(20)[0]
+  expect (best.area, best.shots, best.misses, best.focus)
+    == (Area.approach, 4, 2, some(place("90t")))
+  expect is_near(best.misses_per_round, 9.0)
+}
+
+test "with no rounds, or no misses, there is no advice" {
+  expect Game([]).best_practice(20) is none
+  expect Game([round_of([green_hit])]).best_practice(20) is none
+}
+
+test "practice never costs strokes, and more of it never saves fewer" (holes: List<AnyHole>) {
+  game = Game(rounds_of(holes))
+  for area in Area.all {
+    expect 0.00 == game.saving([area], 0) <= game.saving([area], 20) <= game.saving(Area.all, 20)
+    expect game.saving([area], 20) <= game.saving([area], 50)
+  }
+}
+
+test "advice is consistent only if there are enough holes, and both piles of rounds give it" {
+  wild = round_of(List.filled(8, green_missed[..]) + [green_hit])
+  shaky = round_of(List.filled(2, three_putts[..]) + List.filled(7, green_hit[..]))
+  expect confidence(List.filled(5, wild), :approach, 20) == :too_early
+  expect confidence(List.filled(6, wild), :approach, 20) == :consistent
+  expect confidence([wild, shaky, wild, shaky, wild, shaky], :approach, 20) == :mixed
+}
