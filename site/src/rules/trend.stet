@@ -1,0 +1,87 @@
+// Tells which parts of her game are improving, by comparing her recent rounds with those before.
+// Both halves are measured by one yardstick, so a difference between them is a change in her play.
+import ./area { Area }
+import ./gains { Strokes, Yardstick, rounded, total }
+import ./round { Round }
+import ./step { count_played }
+
+pub const least_rounds = 4
+pub const most_rounds = 20
+pub const least_holes = 6
+const least_shots = 10
+
+// A change has to be this large to be worth a mention, however steady it is.
+const least_change = 0.25
+
+pub type Verdict = improving | slipping | steady | too_few
+
+// Every figure is the strokes gained in 18 holes.
+pub data Trend {
+  key area: Area,
+  by_round: List<Strokes>,
+  earlier: Strokes,
+  recent: Strokes,
+  verdict: Verdict,
+}
+
+pub fn Trend.change(self) -> Strokes { @recent - @earlier }
+
+// The latest rounds that are long enough to compare, from rounds that are oldest first.
+pub fn comparable(rounds: [Round]) -> List<Round> {
+  long_enough = rounds.filter(round => count_played(round) >= least_holes)
+  long_enough[max(0, long_enough.size - most_rounds)..]
+}
+
+// With an odd number of rounds, the middle one counts as earlier.
+pub fn count_earlier(rounds: Int) -> Int { rounds - rounds / 2 }
+
+// It's empty until there are enough rounds.
+pub fn trends(rounds: [Round], yardstick: Yardstick) -> List<Trend> {
+  counted = comparable(rounds)
+  if counted.size < least_rounds { return [] }
+  Area.all.map(area => trend(counted, area, yardstick))
+}
+
+fn trend(rounds: [Round], area: Area, yardstick: Yardstick) -> Trend {
+  spells = rounds.map(round => Spell {
+    gains: yardstick.gains_in(round, area),
+    holes: count_played(round),
+  })
+
+  middle = count_earlier(rounds.size)
+  (earlier, recent) = (merge(spells[..middle]), merge(spells[middle..]))
+
+  Trend {
+    area,
+    by_round: spells.map(spell => rounded(spell.per_round())),
+    earlier: rounded(earlier.per_round()),
+    recent: rounded(recent.per_round()),
+    verdict: judge(earlier, recent),
+  }
+}
+
+// The gains in one part of the game over some holes.
+type Spell { gains: List<Strokes>, holes: Int }
+
+fn merge(spells: [Spell]) -> Spell {
+  Spell { gains: spells.flat_map(spell => spell.gains), holes: spells.sum(spell => spell.holes) }
+}
+
+fn Spell.per_round(self) -> F64 { F64(total(@gains)) * 18.0 / F64(@holes) }
+
+// How far luck alone would move `per_round`, as a variance, going by how much the shots differ.
+fn Spell.variance(self) -> F64 {
+  mean = F64(total(@gains)) / F64(@gains.size)
+  scale = 18.0 / F64(@holes)
+  @gains.sum(gain => (F64(gain) - mean) * (F64(gain) - mean)) * scale * scale
+}
+
+// A change counts only if it's more than twice its standard error.
+fn judge(earlier: Spell, recent: Spell) -> Verdict {
+  if min(earlier.gains.size, recent.gains.size) < least_shots { return :too_few }
+
+  change = recent.per_round() - earlier.per_round()
+  noise = 2.0 * (earlier.variance() + recent.variance()).sqrt()
+  if change.abs() <= max(noise, least_change) { return :steady }
+  if change > 0.0 { :improving } else { :slipping }
+}
