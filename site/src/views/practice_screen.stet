@@ -1,0 +1,85 @@
+// What a modest gain in each part of the game would save.
+import ../analysis
+import ../diary
+import ../rules/area { Area, describe_miss }
+import ../rules/gains { Strokes, rounded }
+import ../rules/practice { Opportunity }
+import ./verdict { Verdict }
+import ./words { tenths }
+
+pub view PracticeScreen() {
+  live ranked = analysis.game.opportunities(analysis.mended)
+
+  <Verdict/>
+  <Totals/>
+  <section>
+    <header>
+      <hgroup>
+        <h2>"What practice would save"</h2>
+        <p>
+          "Strokes a round, if some of your misses became shots like your own good ones. A penalty always counts as a miss."
+        </p>
+      </hgroup>
+      <label class="effort">
+        <span>"Fix " <strong>"{analysis.mended}%"</strong> " of my misses"</span>
+        <input
+          type="range"
+          aria-label="Share of misses to fix"
+          min="5"
+          max="50"
+          step="5"
+          value={analysis.mended}
+          on.input={analysis.set_mended(value)}
+        />
+      </label>
+    </header>
+    <ol class="ranking">
+      for opportunity in @ranked {
+        <Ranked opportunity={opportunity} largest={@ranked[0].saving}/>
+      }
+    </ol>
+  </section>
+}
+
+view Totals() {
+  live usual = rounded(analysis.game.usual_round())
+  live improved = @usual - analysis.game.saving(Area.all, analysis.mended)
+
+  <dl class="stats">
+    <div><dt>"Your usual 18 holes"</dt><dd>{tenths(@usual)}</dd></div>
+    <div><dt>"With {analysis.mended}% of all misses fixed"</dt><dd>{tenths(@improved)}</dd></div>
+    <div><dt>"Rounds logged"</dt><dd>{diary.rounds.size.with_commas()}</dd></div>
+    <div>
+      <dt>"Shots learned from"</dt>
+      <dd>{analysis.game.chain.counts.values().sum().with_commas()}</dd>
+    </div>
+  </dl>
+}
+
+view Ranked(opportunity: Opportunity, largest: Strokes) {
+  area = opportunity.area
+  width = if largest > 0.00 { 100 * opportunity.saving.units / largest.units } else { 0 }
+
+  <li class.best={largest > 0.00 and opportunity.saving == largest}>
+    <div class="name">
+      <h3>{area.label}</h3>
+      if analysis.hunch == area { <span class="badge warning">"Your hunch"</span> }
+      <small>{area.covers}</small>
+    </div>
+    <div class="measure">
+      <div class="track"><div class="bar" style.width="{width}%"></div></div>
+      <p class="evidence"><Evidence opportunity={opportunity}/></p>
+    </div>
+    <strong class="saving">{tenths(opportunity.saving)}</strong>
+  </li>
+}
+
+view Evidence(opportunity: Opportunity) {
+  if opportunity.shots == 0 {
+    "You haven't logged any of these yet."
+  } else {
+    "You've missed {opportunity.misses} of {opportunity.shots}, or {opportunity.misses_per_round.to_fixed(1)} a round."
+    if opportunity.focus is some(situation) { " Costliest: {situation.label()}." }
+    <small>"A miss is {describe_miss(opportunity.area)}."</small>
+  }
+}

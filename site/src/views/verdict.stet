@@ -1,0 +1,93 @@
+// The answer to "what should I practice?", set against what she blames.
+import ../analysis
+import ../diary
+import ../rules/area { Area }
+import ../rules/practice { Confidence }
+import ./words { tenths }
+
+pub view Verdict() {
+  live best = analysis.game.best_practice(analysis.mended)
+
+  <section class="verdict">
+    <Landscape/>
+    <div class="answer">
+      if @best is some(area) {
+        <Advice best={area}/>
+      } else {
+        <h1>"It's too soon to say."</h1>
+        <p class="lead">
+          "The advice needs good shots and misses from the same situations. Log a few more holes."
+        </p>
+      }
+      <label class="hunch">
+        "What do you blame?"
+        <select value={analysis.hunch} on.change={analysis.set_hunch(value)}>
+          <option value="">"I'm not sure"</option>
+          for area in Area.all { <option value={area.name}>{area.label}</option> }
+        </select>
+      </label>
+    </div>
+  </section>
+}
+
+view Advice(best: Area) {
+  live confidence = practice.confidence(diary.rounds, best, analysis.mended)
+
+  fn saving(area: Area) -> Text { tenths(analysis.game.saving([area], analysis.mended)) }
+
+  <h1>
+    match analysis.hunch {
+      some(hunch) if hunch == best => "You're right. "
+      some(hunch) => "You blame your {spoken(hunch)}. "
+      none => "Start here. "
+    }
+    <em>"Practice your {spoken(best)}."</em>
+  </h1>
+  <p class="lead">
+    "Fixing {analysis.mended}% of your misses there would save about "
+    <strong>"{saving(best)} strokes a round"</strong>
+    "."
+    if analysis.hunch is some(hunch) and hunch != best {
+      " The same gain in your {spoken(hunch)} would save {saving(hunch)}."
+    }
+  </p>
+  <p class="confidence">{explain(@confidence)}</p>
+}
+
+table spoken(area: Area) -> Str {
+  :driving    => "driving"
+  :long_game  => "long game"
+  :approach   => "approach shots"
+  :short_game => "short game"
+  :bunkers    => "bunker play"
+  :putting    => "putting"
+}
+
+fn explain(confidence: Confidence) -> Text {
+  match confidence {
+    :too_early =>
+      "This is only a first impression until you've logged {practice.holes_for_confidence} holes."
+    :mixed => "It's a close call: split your rounds in two, and the halves don't both say this."
+    :consistent => "It holds up: split your rounds in two, and each half says the same."
+  }
+}
+
+view Landscape() {
+  <svg
+    class="landscape"
+    viewBox="0 0 520 320"
+    preserveAspectRatio="xMaxYMax meet"
+    aria-hidden="true"
+  >
+    <circle class="sun" cx="410" cy="118" r="62"/>
+    <path class="far" d="M0 320C90 250 170 176 280 170S430 196 520 150V320Z"/>
+    <path class="near" d="M50 320C140 262 230 212 340 208S470 222 520 214V320Z"/>
+    <ellipse class="putting-green" cx="372" cy="258" rx="118" ry="29"/>
+    <path class="bunker" d="M196 292c6-14 38-17 54-10s40 5 42 15-30 14-54 13-48-6-42-18Z"/>
+    <path class="flight" d="M120 318C170 20 300 -10 352 256"/>
+    <ellipse class="cup" cx="404" cy="256" rx="8" ry="2.6"/>
+    <path class="pole" d="M404 256V140"/>
+    <path class="flag" d="M405 140l46 15-46 16Z"/>
+    <circle class="ball" cx="353" cy="259" r="5"/>
+  </svg>
+}
