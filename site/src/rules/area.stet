@@ -28,7 +28,7 @@ pub table describe_miss(area: Area) -> Str {
   :driving    => "a drive that ends off the fairway, or barely moves"
   :long_game  => "a long shot that finds neither fairway nor green, or barely moves"
   :approach   => "an approach that ends off the green"
-  :short_game => "a chip that doesn't leave a putt of 10 feet or less"
+  :short_game => "a chip that isn't on the green within 10 feet, or 20 feet from beyond 20 yards"
   :bunkers    => "a bunker shot that doesn't leave a putt of 20 feet or less"
   :putting    => "a putt of 10 feet or less that stays out, or a longer one left over 3 feet away"
 }
@@ -41,7 +41,7 @@ pub fn is_miss(step: Step) -> Bool {
     :driving | :long_game =>
       next.surface == :green or (next.surface == :fairway and next.band < step.from.band)
     :approach => next.surface == :green
-    :short_game => is_putt_within(next, 10)
+    :short_game => is_putt_within(next, if step.from.longest() > 20 { 20 } else { 10 })
     :bunkers => is_putt_within(next, 20)
     :putting => step.from.longest() > 10 and is_putt_within(next, 3)
   }

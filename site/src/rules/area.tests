@@ -19,7 +19,8 @@ test "these shots are good ones" {
     "250t 30g",
     "220f 40f",
     "120r 60g",
-    "30r 10g",
+    "20r 10g",
+    "21r 20g",
     "15s 20g",
     "11g 3g",
     "2g in",
@@ -35,7 +36,8 @@ test "these shots are misses" {
     "380t+1 160f",
     "220f 40s",
     "120r 5f",
-    "30r 11g",
+    "20r 11g",
+    "21r 21g",
     "30r 3f",
     "15s 21g",
     "11g 4g",
