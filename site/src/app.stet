@@ -1,11 +1,80 @@
+// The page's frame. The screen is named in the query string, so that any host of plain files can
+// serve every address.
 import icons { Icon }
+import router
+import site
+import ./diary
+import ./views/new_round { NewRoundDialog }
 import ./views/practice_screen { PracticeScreen }
+import ./views/rounds_screen { RoundsScreen }
 
-view Page() {
+const config = site.Config { base: "./" }
+
+table Screen | label: Str {
+  practice   | "Practice"
+  rounds     | "Rounds"
+}
+
+view Page(screen: Screen = :practice) at "/" {
+  var is_starting_round = false
+
+  <title>"{screen.label} · Where My Golf Strokes Go"</title>
   <div class="shell">
     <header>
-      <a class="brand" href="?"><Icon name={icons.land_plot}/>"Where My Golf Strokes Go"</a>
+      <a class="brand" href="?screen=practice">
+        <Icon name={icons.land_plot}/>"Where My Golf Strokes Go"
+      </a>
+      <Navigation current={screen}/>
+      <div class="row">
+        <button class="primary" on.click={@is_starting_round = true}>
+          <Icon name={icons.plus}/>"Log a round"
+        </button>
+      </div>
     </header>
-    <main class="flow"><PracticeScreen/></main>
+    <main class="flow" aria-busy={diary.is_loading}>
+      if not diary.is_loading {
+        if diary.is_sample { <SampleNotice/> }
+        match screen {
+          :practice => <PracticeScreen/>
+          :rounds => <RoundsScreen/>
+        }
+      }
+    </main>
   </div>
+  if @is_starting_round {
+    <NewRoundDialog
+      on.close={@is_starting_round = false}
+      on.start={
+        @is_starting_round = false
+        router.push("?screen=rounds&round={value}")
+      }
+    />
+  }
+}
+
+view Navigation(current: Screen) {
+  <nav>
+    for screen in Screen.all {
+      <a href="?screen={screen.name}" aria-current={if screen == current { "page" }}>
+        match screen {
+          :practice => <Icon name={icons.target}/>
+          :rounds => <Icon name={icons.notebook_pen}/>
+        }
+        {screen.label}
+      </a>
+    }
+  </nav>
+}
+
+view SampleNotice() {
+  <aside class="sample-notice">
+    <p>
+      <strong>"This is a sample season."</strong>
+      " Change anything you like, since it isn't saved."
+      if diary.own_rounds.is_empty() { " Log a round, and your own diary takes its place." }
+    </p>
+    if not diary.own_rounds.is_empty() {
+      <button class="small" on.click={diary.show_sample(false)}>"Back to my diary"</button>
+    }
+  </aside>
 }

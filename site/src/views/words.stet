@@ -1,5 +1,6 @@
 // How figures are written.
 import ../rules/gains { Strokes }
+import ../rules/round { Round }
 
 // An estimate doesn't deserve a second decimal place.
 pub fn tenths(strokes: Strokes) -> Text {
@@ -7,6 +8,19 @@ pub fn tenths(strokes: Strokes) -> Text {
   "{if strokes < 0.00 and count > 0 { "−" } else { "" }}{count / 10}.{count % 10}"
 }
 
+pub fn against_par(over: Int) -> Text {
+  if over > 0 { "+{over}" } else if over < 0 { "−{-over}" } else { "E" }
+}
+
+// Such as "16 finished, 1 picked up, 1 to log".
+pub fn progress(round: Round) -> Text {
+  var text = "{round.count_finished()} finished"
+  if round.count_abandoned() > 0 { text += ", {round.count_abandoned()} picked up" }
+  if round.count_open() > 0 { text += ", {round.count_open()} to log" }
+  text
+}
+
+expect [3, 0, -1].map(against_par).join(" ") == "+3 E −1"
 expect tenths(1.75) == "1.8"
 expect tenths(-0.04) == "0.0"
 expect tenths(-12.26) == "−12.3"

@@ -1,0 +1,10 @@
+.sample-notice {
+  display: flex;
+  flex-wrap: wrap;
+  align-items: center;
+  justify-content: space-between;
+  gap: 0.5rem 1rem;
+  padding: 0.6rem 1rem;
+  border-radius: var(--radius);
+  background: light-dark(#f6ecc8, #352f17);
+}

@@ -1,0 +1,26 @@
+import json
+import test_tabs { BrowserTab, css, open_tab }
+import ./rules/round { Round }
+
+// Opens the page in a browser that has these rounds saved.
+pub fn open_diary(rounds: [Round], address: Str = "/") -> BrowserTab {
+  tab = open_tab("/")
+  for round in rounds {
+    tab.store_file("rounds/{round.id}", json.encode(round).bytes)
+  }
+
+  tab.visit(address)
+  tab
+}
+
+pub fn start_round(tab: BrowserTab, course: Str, holes: Str = "18") {
+  tab.click("Log a round")
+  tab.type("Course", course)
+  tab.type("Holes", holes)
+  tab.click("Start")
+}
+
+// The cells in one column of the screen's table, counting from 1.
+pub fn cells(tab: BrowserTab, number: Int) -> List<Text> {
+  tab.texts(css("tbody tr > :nth-child({number})"))
+}
