@@ -23,3 +23,14 @@ h2, h3 { font-family: var(--font-heading); }
 main.flow > section { border-color: var(--border); }
 .brand { font: 700 1.15rem var(--font-heading); }
 .stats dd:first-of-type { font: 400 2.1rem/1.15 var(--font-heading); }
+.gain { color: var(--gain); }
+.loss { color: var(--loss); }
+
+/* Whatever stands for a surface takes its color from here. */
+[data-surface=tee] { --surface: #4f9a94; }
+[data-surface=fairway] { --surface: #7dbb6b; }
+[data-surface=rough] { --surface: #4c8a4d; }
+[data-surface=sand] { --surface: #e6cf8f; }
+[data-surface=trees] { --surface: #27573a; }
+[data-surface=green] { --surface: #aadd8e; }
+.swatch { display: inline-block; flex: none; width: 0.7em; height: 0.7em; border-radius: 50%; background: var(--surface); box-shadow: 0 0 0 1px #0003; }

@@ -6,6 +6,7 @@ import site
 import ./diary
 import ./views/new_round { NewRoundDialog }
 import ./views/practice_screen { PracticeScreen }
+import ./views/round_screen { RoundScreen }
 import ./views/rounds_screen { RoundsScreen }
 
 const config = site.Config { base: "./" }
@@ -15,7 +16,7 @@ table Screen | label: Str {
   rounds     | "Rounds"
 }
 
-view Page(screen: Screen = :practice) at "/" {
+view Page(screen: Screen = :practice, round: Text? = none, edit hole: Int = 1) at "/" {
   var is_starting_round = false
 
   <title>"{screen.label} · Where My Golf Strokes Go"</title>
@@ -36,7 +37,11 @@ view Page(screen: Screen = :practice) at "/" {
         if diary.is_sample { <SampleNotice/> }
         match screen {
           :practice => <PracticeScreen/>
-          :rounds => <RoundsScreen/>
+          :rounds => if round is some(id) {
+            <RoundScreen id={id} hole_number={edit @hole}/>
+          } else {
+            <RoundsScreen/>
+          }
         }
       }
     </main>

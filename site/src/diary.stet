@@ -1,8 +1,11 @@
 // Her rounds, which are saved in the browser, and the sample that stands in until she has some.
 import storage
 import time { Date }
+import ./rules/hole { Change }
 import ./rules/round { Length, Round, blank_round, in_order }
 import ./rules/sample
+import ./rules/shorthand
+import ./rules/shot { Surface }
 
 // Each round is a record of its own, so two tabs can work on different rounds at once.
 live saved = storage.records<Round>("rounds")
@@ -26,4 +29,27 @@ pub fn start_round(course: Str, date: Date, length: Length) -> Text {
   @saved.set(id, blank_round(id, course, date, length))
   @is_sample_chosen = false
   id
+}
+
+pub fn find(id: Str) -> Round? {
+  if @is_sample { @samples.get(id) } else { @saved.all.get(id) }
+}
+
+// Does nothing if the round has gone, as it may have in another tab.
+pub fn change_round<E>(id: Str, change: fn(edit Round) fails E) fails E {
+  if edit @samples.get(id) is some(round) { change(edit round) } else { @saved.change(id, change) }
+}
+
+// Where a hole is in the diary.
+pub data HoleId { round: Text, position: Size }
+
+pub fn change_hole(id: HoleId, change: Change) {
+  change_round(id.round, round => _ = round.holes[id.position].play.apply(change))
+}
+
+pub fn log_line(id: HoleId, line: Str, first_surface: Surface) {
+  change_round(
+    id.round,
+    round => shorthand.log_line(edit round.holes[id.position].play, line, first_surface),
+  )
 }

@@ -24,3 +24,10 @@ pub fn start_round(tab: BrowserTab, course: Str, holes: Str = "18") {
 pub fn cells(tab: BrowserTab, number: Int) -> List<Text> {
   tab.texts(css("tbody tr > :nth-child({number})"))
 }
+
+pub fn log(tab: BrowserTab, line: Str) {
+  tab.type("Distance to the hole", line)
+  tab.press("enter")
+}
+
+pub fn marks(tab: BrowserTab) -> Text { tab.texts(css(".mark")).join(" ").trim() }

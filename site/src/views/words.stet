@@ -8,6 +8,15 @@ pub fn tenths(strokes: Strokes) -> Text {
   "{if strokes < 0.00 and count > 0 { "−" } else { "" }}{count / 10}.{count % 10}"
 }
 
+pub fn signed(gain: Strokes) -> Text {
+  if gain > 0.00 { "+{gain}" } else if gain < 0.00 { "−{gain.abs()}" } else { "0.00" }
+}
+
+// The class that colors a gain or a loss.
+pub fn tone(gain: Strokes) -> Literal {
+  if gain > 0.00 { "gain" } else if gain < 0.00 { "loss" } else { "even" }
+}
+
 pub fn against_par(over: Int) -> Text {
   if over > 0 { "+{over}" } else if over < 0 { "−{-over}" } else { "E" }
 }

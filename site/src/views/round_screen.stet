@@ -1,0 +1,46 @@
+// One round: its scorecard, and the hole that's open.
+import locale
+import ../diary
+import ../rules/round { Round }
+import ./hole_panel { HolePanel }
+import ./scorecard { Scorecard }
+import ./words { against_par, progress }
+
+pub view RoundScreen(id: Str, edit hole_number: Int) {
+  live found = diary.find(id)
+
+  if @found is some(round) {
+    // The number comes from the address, so it could be anything.
+    position = @hole_number.clamp(1, round.holes.size) - 1
+    <Heading round={round}/>
+    <Scorecard round={round} selected={position} on.select={@hole_number = value + 1}/>
+    <HolePanel
+      key={(round.id, position)}
+      round={round}
+      position={position}
+      on.move={@hole_number = value + 1}
+    />
+  } else {
+    <div class="empty">
+      <h1>"That round isn't here"</h1>
+      <p>"It may have been deleted, or logged in another browser."</p>
+      <a class="button" href="?screen=rounds">"See all rounds"</a>
+    </div>
+  }
+}
+
+view Heading(round: Round) {
+  <header>
+    <hgroup>
+      <h1>{round.course}</h1>
+      <p>"{locale.date(round.date, style: :long)} · {progress(round)}"</p>
+    </hgroup>
+    <p class="round-score">
+      if round.score() is some(score) {
+        <strong>"{score}"</strong> " {against_par(round.over_par())}"
+      } else if round.count_finished() > 0 {
+        "No score. {round.finished_strokes()} strokes on {round.count_finished().with_noun("finished hole", "finished holes")}."
+      }
+    </p>
+  </header>
+}

@@ -1,0 +1,104 @@
+import test_tabs { BrowserTab, css, open_tab, wait }
+import ../helpers { log, marks, open_diary, start_round }
+import ../rules/helpers as golf
+
+with test_tabs
+
+fn open_new_round() -> BrowserTab {
+  tab = open_tab("/")
+  start_round(tab, "Heath", holes: "9")
+  tab
+}
+
+test "a hole is logged shot by shot, and its figures add up" {
+  tab = open_new_round()
+  expect tab.is_focused("Distance to the hole") and tab.is_disabled("It went in")
+  log(tab, "140")
+  tab.click("Sand")
+  log(tab, "15+1")
+  tab.click("Green")
+  log(tab, "2")
+  expect marks(tab) == "…"
+  tab.click("It went in")
+
+  // Each situation has one shot and a guess that counts twice. From 2 feet that's (1 + 2.2) / 3,
+  // or 1.07. From the sand it's (2 + 1.067 + 6) / 3, or 3.02, and from the tee (4.022 + 7.1) / 3.
+  expect tab.texts(css(".gained")) == ["−0.31", "−0.05", "+0.07"]
+  expect tab.texts(css(".ledger dd")) == ["3.71", "4", "−0.29"]
+  expect tab.is_visible("3 shots + 1 penalty")
+  expect marks(tab) == "4"
+}
+
+test "a whole round can be typed without the mouse, and outlasts a reload" {
+  tab = open_new_round()
+  for hole in 1..=9 {
+    expect tab.texts(css("h2")) == ["Hole {hole}"] and tab.is_focused("Distance to the hole")
+    log(tab, if hole == 4 { "150t 8g in" } else { "380t 140r 12g 3g 1g in" })
+    if hole < 9 { tab.press("enter") }
+  }
+
+  wait(1s)
+  tab.reload()
+  expect marks(tab) == "5 5 5 2 5 5 5 5 5"
+  expect tab.texts(css(".round-score")) == ["42 +7"]
+  expect tab.count(css("[data-shape=ring]")) == 1 and tab.count(css("[data-shape=box]")) == 8
+  expect tab.texts(css("h2")) == ["Hole 9"]
+}
+
+test "a hole that she picks up on has no score, until she reopens it and finishes" {
+  tab = open_diary([golf.round_of(["150t 8g in"])], "/?screen=rounds&round=round-1&hole=2")
+  log(tab, "380t 200w")
+  tab.click("I picked up")
+  expect marks(tab) == "2 ✕" and tab.count(css(".ledger")) == 0
+  expect tab.texts(css(".gained"))[1] == "–"
+  expect tab.texts(css(".round-score")) == ["No score. 2 strokes on 1 finished hole."]
+  tab.click("Reopen the hole")
+  log(tab, "20g in")
+  expect marks(tab) == "2 3" and tab.count(css(".ledger")) == 1
+}
+
+test "a distance that's still in the field isn't lost when the hole ends" {
+  tab = open_new_round()
+  log(tab, "140")
+  tab.type("Distance to the hole", "oops")
+  tab.click("It went in")
+  expect marks(tab) == "…"
+  tab.type("Distance to the hole", "6")
+  tab.click("It went in")
+  expect marks(tab) == "2"
+}
+
+test "a line with a mistake logs nothing, and stays to be corrected" {
+  tab = open_new_round()
+  log(tab, "380t 14q 3g in")
+  expect tab.has_text(css("form [role=alert]"), "“14q” isn't a shot.")
+  expect tab.value("Distance to the hole") == "380t 14q 3g in" and marks(tab) == ""
+  log(tab, "")
+  expect tab.texts(css("form [role=alert]")) == ["Type how far it was to the hole."]
+}
+
+test "what's typed for one hole doesn't follow her to another" {
+  tab = open_new_round()
+  tab.click("Sand")
+  tab.type("Distance to the hole", "38")
+  tab.click("Hole 5")
+  expect tab.value("Distance to the hole") == "" and tab.attribute("Tee", "aria-pressed") == "true"
+}
+
+test "an address that's out of date still shows something useful" {
+  tab = open_diary([golf.round_of([])], "/?screen=rounds&round=round-1&hole=40")
+  expect tab.texts(css("h2")) == ["Hole 9"]
+  tab.visit("/?screen=rounds&round=gone")
+  expect tab.is_visible("That round isn't here")
+}
+
+test "two tabs take turns on one hole without losing a shot" {
+  first = open_diary([golf.round_of([])], "/?screen=rounds&round=round-1")
+  second = open_tab("/?screen=rounds&round=round-1")
+  second.type("Distance to the hole", "12g")
+  log(first, "140t")
+  wait(1s)
+  second.click("It went in")
+  wait(1s)
+  expect marks(first) == "2" and marks(second) == "2"
+}

@@ -1,0 +1,103 @@
+// Logs the next shot of an open hole, or ends it.
+import icons { Icon }
+import ../diary { HoleId }
+import ../rules/hole { Change, Hole }
+import ../rules/shorthand { Mistake, letter, likely_surface }
+import ../rules/shot { Surface, max_distance }
+
+pub view ShotForm(id: HoleId, hole: Hole) {
+  var line = ""
+  var chosen: Surface? = none
+  var problem = ""
+  live surface = @chosen else likely_surface(hole)
+
+  // Returns false if what she typed can't be logged.
+  fn log() -> Bool {
+    Window.focus("distance")
+    diary.log_line(id, copy @line, @surface) catch mistake {
+      @problem = explain(mistake)
+      return false
+    }
+
+    (@line, @chosen, @problem) = ("", none, "")
+    true
+  }
+
+  // A distance that she has typed, but not added, is the hole's last shot.
+  fn end(ending: Change) {
+    if @line.is_blank() or log() { diary.change_hole(id, ending) }
+  }
+
+  <form class="shot-form" on.submit={_ = log()}>
+    <h3>"Where did shot {hole.shots.size + 1} start?"</h3>
+    <SurfaceButtons
+      selected={@surface}
+      on.choose={
+        @chosen = value
+        Window.focus("distance")
+      }
+    />
+    <div class="entry">
+      <div class="input">
+        <input
+          id="distance"
+          aria-label="Distance to the hole"
+          placeholder="Distance to the hole"
+          inputmode="numeric"
+          autocomplete="off"
+          autofocus
+          value={edit @line}
+          on.input={@problem = ""}
+        />
+        <span>{@surface.unit}</span>
+      </div>
+      <button class="primary">"Add shot"</button>
+    </div>
+    if not @problem.is_empty() { <p class="danger" role="alert">{@problem}</p> }
+    <div class="row">
+      <button
+        type="button"
+        disabled={hole.shots.is_empty() and @line.is_blank()}
+        on.click={end(:hole_out)}
+      >
+        <Icon name={icons.flag}/>"It went in"
+      </button>
+      <button type="button" class="ghost" on.click={end(:abandon)}>"I picked up"</button>
+    </div>
+    <p class="muted wide-only">
+      "Or type a whole hole, such as " <code>"380t 140r+1 12g 2g in"</code>
+      ". The letter is the surface, "
+      <code>"+1"</code>
+      " is a penalty, and "
+      <code>"x"</code>
+      " picks up."
+    </p>
+  </form>
+}
+
+view SurfaceButtons(selected: Surface, on.choose: Surface) {
+  <div class="surfaces" role="group" aria-label="Surface">
+    for surface in Surface.all {
+      <button
+        type="button"
+        aria-label={surface.label}
+        aria-pressed={surface == selected}
+        on.click={on.choose(surface)}
+      >
+        <span class="swatch" data-surface={surface.name}></span>
+        {surface.label}
+        <kbd class="wide-only">{letter(surface)}</kbd>
+      </button>
+    }
+  </div>
+}
+
+fn explain(mistake: Mistake) -> Text {
+  match mistake {
+    :empty => "Type how far it was to the hole."
+    :bad_word(word) =>
+      "“{word}” isn't a shot. Type a whole number, such as 140, or 140r for the rough."
+    :bad_distance => "A distance has to be from 1 to {max_distance}."
+    :out_of_order => "“in” has to follow a shot, and nothing can follow “in” or “x”."
+  }
+}
