@@ -2,7 +2,7 @@
 import storage
 import time { Date }
 import ./rules/hole { Change }
-import ./rules/round { Length, Round, blank_round, in_order }
+import ./rules/round { Length, Par, Round, blank_round, in_order }
 import ./rules/sample
 import ./rules/shorthand
 import ./rules/shot { Surface }
@@ -52,4 +52,8 @@ pub fn log_line(id: HoleId, line: Str, first_surface: Surface) {
     id.round,
     round => shorthand.log_line(edit round.holes[id.position].play, line, first_surface),
   )
+}
+
+pub fn choose_par(id: HoleId, par: Par?) {
+  change_round(id.round, round => round.holes[id.position].chosen_par = par)
 }

@@ -1,4 +1,5 @@
 .hole { padding: clamp(0.9rem, 2.5vw, 1.75rem); border-radius: 0.9rem; }
+.par { width: auto; }
 
 /* The three figures read as a sum: expected − score = gained. */
 .ledger { display: grid; grid-template-columns: repeat(3, 1fr); margin: 0; padding: 0.9rem 0; border-radius: var(--radius); background: var(--muted); text-align: center; }

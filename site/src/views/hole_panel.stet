@@ -14,8 +14,19 @@ pub view HolePanel(round: Round, position: Size, on.move: Size) {
 
   <article class="hole card">
     <div class="stack">
-      <h2>"Hole {position + 1}"</h2>
-      <ShotList hole={@hole}/>
+      <div class="row">
+        <h2>"Hole {position + 1}"</h2>
+        <select
+          class="par end"
+          aria-label="Par"
+          value={round.holes[position].par()}
+          on.change={diary.choose_par(@id, value)}
+        >
+          if round.holes[position].par() is none { <option value="">"Par"</option> }
+          for par in 3..=6 { <option value="{par}">"Par {par}"</option> }
+        </select>
+      </div>
+      <ShotList hole={@hole} on.change={diary.change_hole(@id, value)}/>
       if @hole.ending == :open {
         <ShotForm id={@id} hole={@hole}/>
       } else {

@@ -1,0 +1,55 @@
+import test_tabs { BrowserTab, css }
+import ../helpers { marks, open_diary }
+import ../rules/helpers as golf
+
+with test_tabs
+
+fn open_hole(line: Str) -> BrowserTab {
+  open_diary([golf.round_of([line])], "/?screen=rounds&round=round-1")
+}
+
+fn shown_shots(tab: BrowserTab) -> Text {
+  List
+    .filled_by(tab.count(css(".shots li")), position => {
+      name = "shot {position + 1}"
+      "{tab.value("Surface of {name}")} {tab.value("Distance of {name}")}+{tab.value("Penalties for {name}")}"
+    })
+    .join(", ")
+}
+
+test "a shot is corrected in place, and a penalty changes the score" {
+  tab = open_hole("380t 140f 12g in")
+  tab.type("Surface of shot 2", "Sand")
+  tab.type("Distance of shot 2", "95")
+  tab.press("enter")
+  tab.type("Penalties for shot 1", "+2")
+  expect shown_shots(tab) == "tee 380+2, sand 95+0, green 12+0"
+  expect marks(tab) == "5" and tab.is_visible("3 shots + 2 penalties")
+}
+
+test "a distance that makes no sense isn't kept" {
+  tab = open_hole("380t 140f 12g in")
+  tab.type("Distance of shot 2", each("0", "", "far", "1400"))
+  tab.click("Hole 2")
+  tab.click("Hole 1")
+  expect shown_shots(tab) == "tee 380+0, fairway 140+0, green 12+0"
+}
+
+test "a forgotten shot is inserted, and removing the one that went in reopens the hole" {
+  tab = open_hole("380t 140f+1 12g in")
+  tab.click("More for shot 2")
+  tab.click("Insert a shot before it")
+  expect shown_shots(tab) == "tee 380+0, fairway 140+0, fairway 140+1, green 12+0"
+  expect marks(tab) == "5"
+  tab.click("More for shot 4")
+  tab.click("Remove this shot")
+  expect shown_shots(tab) == "tee 380+0, fairway 140+0, fairway 140+1"
+  expect marks(tab) == "…"
+}
+
+test "the par that she chooses changes the card, and not the score" {
+  tab = open_hole("420t 140f 12g 2g in")
+  expect tab.value("Par") == "4" and tab.count(css("[data-shape=ring]")) == 0
+  tab.type("Par", "Par 5")
+  expect marks(tab) == "4" and tab.count(css("[data-shape=ring]")) == 1
+}
