@@ -16,7 +16,6 @@
   --bar: light-dark(#a9c4ac, #456553);
 }
 
-main.flow { max-width: 72rem; }
 h1 { font-size: 2.1rem; letter-spacing: -0.01em; }
 h2 { font-size: 1.5rem; }
 h2, h3 { font-family: var(--font-heading); }

@@ -8,3 +8,5 @@
   border-radius: var(--radius);
   background: light-dark(#f6ecc8, #352f17);
 }
+
+.sample-notice p { max-width: none; }

@@ -1,4 +1,6 @@
-.hole { padding: clamp(0.9rem, 2.5vw, 1.75rem); border-radius: 0.9rem; }
+.hole { display: grid; grid-template-columns: minmax(0, 1fr) 19rem; gap: 2rem; align-items: start; padding: clamp(0.9rem, 2.5vw, 1.75rem); border-radius: 0.9rem; }
+figure { margin: 0; }
+figcaption { margin-top: 0.5rem; color: var(--muted-foreground); font-size: 0.8rem; }
 .par { width: auto; }
 
 /* The three figures read as a sum: expected − score = gained. */
@@ -8,3 +10,7 @@
 .ledger dd { position: relative; margin: 0; font: 1.9rem/1.2 var(--font-heading); }
 .ledger div + div dd::before { position: absolute; left: 0; translate: -50%; color: var(--muted-foreground); content: "−"; }
 .ledger div:last-child dd::before { content: "="; }
+
+@media (max-width: 900px) {
+  .hole { grid-template-columns: minmax(0, 1fr); gap: 1.25rem; }
+}

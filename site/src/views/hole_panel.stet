@@ -4,6 +4,7 @@ import ../analysis
 import ../diary { HoleId }
 import ../rules/hole { Hole }
 import ../rules/round { Round }
+import ./hole_sketch { HoleSketch }
 import ./shot_form { ShotForm }
 import ./shot_list { ShotList }
 import ./words { signed, tone }
@@ -45,6 +46,12 @@ pub view HolePanel(round: Round, position: Size, on.move: Size) {
         </div>
       }
     </div>
+    <figure>
+      <HoleSketch hole={@hole}/>
+      <figcaption>
+        "A dashed line lost strokes, and a red number drew a penalty. Left and right are made up."
+      </figcaption>
+    </figure>
   </article>
 }
 

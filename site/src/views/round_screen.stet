@@ -2,7 +2,9 @@
 import locale
 import ../diary
 import ../rules/round { Round }
+import ../rules/step { count_played }
 import ./hole_panel { HolePanel }
+import ./round_gains { RoundGains }
 import ./scorecard { Scorecard }
 import ./words { against_par, progress }
 
@@ -20,6 +22,7 @@ pub view RoundScreen(id: Str, edit hole_number: Int) {
       position={position}
       on.move={@hole_number = value + 1}
     />
+    if count_played(round) > 0 { <RoundGains round={round}/> }
   } else {
     <div class="empty">
       <h1>"That round isn't here"</h1>

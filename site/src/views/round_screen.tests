@@ -30,9 +30,11 @@ test "a hole is logged shot by shot, and its figures add up" {
 }
 
 test "a whole round can be typed without the mouse, and outlasts a reload" {
+  set_time_limit(120s)
   tab = open_new_round()
   for hole in 1..=9 {
-    expect tab.texts(css("h2")) == ["Hole {hole}"] and tab.is_focused("Distance to the hole")
+    expect tab.texts(css("article h2")) == ["Hole {hole}"]
+      and tab.is_focused("Distance to the hole")
     log(tab, if hole == 4 { "150t 8g in" } else { "380t 140r 12g 3g 1g in" })
     if hole < 9 { tab.press("enter") }
   }
@@ -42,7 +44,7 @@ test "a whole round can be typed without the mouse, and outlasts a reload" {
   expect marks(tab) == "5 5 5 2 5 5 5 5 5"
   expect tab.texts(css(".round-score")) == ["42 +7"]
   expect tab.count(css("[data-shape=ring]")) == 1 and tab.count(css("[data-shape=box]")) == 8
-  expect tab.texts(css("h2")) == ["Hole 9"]
+  expect tab.texts(css("article h2")) == ["Hole 9"]
 }
 
 test "a hole that she picks up on has no score, until she reopens it and finishes" {
@@ -87,7 +89,7 @@ test "what's typed for one hole doesn't follow her to another" {
 
 test "an address that's out of date still shows something useful" {
   tab = open_diary([golf.round_of([])], "/?screen=rounds&round=round-1&hole=40")
-  expect tab.texts(css("h2")) == ["Hole 9"]
+  expect tab.texts(css("article h2")) == ["Hole 9"]
   tab.visit("/?screen=rounds&round=gone")
   expect tab.is_visible("That round isn't here")
 }

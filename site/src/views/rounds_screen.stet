@@ -56,7 +56,7 @@ pub view RoundsScreen() {
   <data_table.Table table={@table} label="Rounds">
     view cell(row, field) {
       match field {
-        "course" => <a class="row-link" href="?screen=rounds&round={row.id}">{row.course}</a>
+        "course" => <a class="row-link course" href="?screen=rounds&round={row.id}">{row.course}</a>
         "date" => "{locale.date(row.date)}"
         "over_par" => "{row.over_par.map(against_par) else "–"}"
         "score" => <strong>{row.score.map(score => "{score}") else "–"}</strong>

@@ -10,7 +10,7 @@
   background: var(--border);
 }
 
-button { display: grid; justify-items: center; gap: 0.4rem; min-width: 0; padding: 0 0 0.4rem; border-radius: 0; background: var(--card); outline-offset: -3px; }
+button { display: grid; grid-template-columns: 100%; justify-items: center; gap: 0.4rem; min-width: 0; padding: 0 0 0.4rem; border-radius: 0; background: var(--card); outline-offset: -3px; }
 button:hover { background: var(--muted); }
 .hole-number { width: 100%; padding: 0.25rem 0; background: #17503a; color: #f4f1e4; font-size: 0.8rem; font-weight: 600; text-align: center; }
 [aria-pressed=true], [aria-pressed=true]:hover { background: light-dark(#fdf4d3, #352f17); }

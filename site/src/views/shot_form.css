@@ -1,4 +1,4 @@
-.shot-form { display: grid; gap: 0.75rem; max-width: none; padding: 1rem; border-radius: var(--radius); background: var(--background); }
+.shot-form { display: grid; gap: 0.75rem; max-width: none; margin: 0; padding: 1rem; border-radius: var(--radius); background: var(--background); }
 .shot-form > * { margin: 0; }
 h3 { font-size: 1.15rem; }
 .surfaces { display: grid; grid-template-columns: repeat(auto-fit, minmax(5.6rem, 1fr)); gap: 0.4rem; }

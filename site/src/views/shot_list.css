@@ -11,5 +11,7 @@ select, input { width: 100%; min-width: 0; }
 @media (max-width: 520px) {
   li, .headings { grid-template-columns: 1.4rem minmax(0, 1.6fr) minmax(0, 1.35fr) minmax(0, 0.8fr) 2.8rem 1.5rem; gap: 0.25rem; }
   select { padding-inline: 0.45rem 0; background-image: none; }
+  .input { gap: 0.15rem; padding-inline: 0.45rem; }
+  .input input { padding-inline: 0; }
   li :global(button) { width: 1.5rem; min-width: 0; padding: 0; }
 }

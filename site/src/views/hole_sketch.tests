@@ -1,0 +1,24 @@
+import test_tabs { css }
+import ../helpers { open_diary }
+import ../rules/helpers as golf
+
+test "every shot is inside the sketch, and only putts are on its green" (shots: List<Shot>) {
+  for position, spot in place_shots(shots) {
+    expect 9.0 <= spot.x <= 291.0 and 9.0 <= spot.y <= 451.0
+    expect (spot.distance_to(cup) < green_radius) == (shots[position].surface == :green)
+  }
+}
+
+test "a longer shot is drawn further from the cup" {
+  distances =
+    place_shots(golf.hole_of("380t 150w 20s 30g 3g").shots).map(spot => spot.distance_to(cup))
+  expect distances == distances.sorted().reversed()
+}
+
+test "only a finished hole's line reaches the cup" with test_tabs {
+  tab = open_diary([golf.round_of(["140t+1 2g in", "140t 2g x"])], "/?screen=rounds&round=round-1")
+  expect tab.texts(css(".sketch .ball")) == ["1", "2"] and tab.texts(css(".penalized")) == ["1"]
+  expect tab.count(css(".flight.gain[d$='150.0 100.0']")) == 1 and tab.count(css(".flight")) == 2
+  tab.click("Hole 2")
+  expect tab.count(css(".flight[d$='150.0 100.0']")) == 0 and tab.count(css(".flight")) == 1
+}

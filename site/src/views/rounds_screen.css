@@ -1,0 +1,1 @@
+a.course { color: var(--primary-text); font-weight: 600; }
