@@ -3,9 +3,11 @@
 import icons { Icon }
 import router
 import site
+import widgets/tooltips { Tooltips }
 import ./diary
 import ./views/new_round { NewRoundDialog }
 import ./views/practice_screen { PracticeScreen }
+import ./views/progress_screen { ProgressScreen }
 import ./views/round_screen { RoundScreen }
 import ./views/rounds_screen { RoundsScreen }
 
@@ -13,6 +15,7 @@ const config = site.Config { base: "./" }
 
 table Screen | label: Str {
   practice   | "Practice"
+  progress   | "Progress"
   rounds     | "Rounds"
 }
 
@@ -37,6 +40,7 @@ view Page(screen: Screen = :practice, round: Text? = none, edit hole: Int = 1) a
         if diary.is_sample { <SampleNotice/> }
         match screen {
           :practice => <PracticeScreen/>
+          :progress => <ProgressScreen/>
           :rounds => if round is some(id) {
             <RoundScreen id={id} hole_number={edit @hole}/>
           } else {
@@ -46,6 +50,7 @@ view Page(screen: Screen = :practice, round: Text? = none, edit hole: Int = 1) a
       }
     </main>
   </div>
+  <Tooltips/>
   if @is_starting_round {
     <NewRoundDialog
       on.close={@is_starting_round = false}
@@ -63,6 +68,7 @@ view Navigation(current: Screen) {
       <a href="?screen={screen.name}" aria-current={if screen == current { "page" }}>
         match screen {
           :practice => <Icon name={icons.target}/>
+          :progress => <Icon name={icons.trending_up}/>
           :rounds => <Icon name={icons.notebook_pen}/>
         }
         {screen.label}

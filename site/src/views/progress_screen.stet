@@ -1,0 +1,76 @@
+// Which parts of her game are improving.
+import icons { Icon }
+import ../analysis
+import ../diary
+import ../rules/round { Round }
+import ../rules/trend { Trend, Verdict, comparable, count_earlier, least_holes, least_rounds }
+import ./trend_chart { TrendChart, shared_limit }
+import ./words { signed }
+
+pub view ProgressScreen() {
+  live rounds = comparable(diary.rounds)
+  live limit = shared_limit(analysis.trends)
+
+  if analysis.trends.is_empty() {
+    <div class="empty">
+      <Icon name={icons.trending_up}/>
+      <h1>"Progress takes a few rounds to show"</h1>
+      <p>
+        "It needs {least_rounds} rounds of {least_holes} holes or more, and you have {@rounds.size}."
+      </p>
+    </div>
+  } else {
+    earlier = count_earlier(@rounds.size)
+    <header>
+      <hgroup>
+        <h1>{headline(analysis.trends)}</h1>
+        <p>
+          "Your last {@rounds.size - earlier} rounds against the {earlier} before them. "
+          "Each dot is a round's strokes gained on your usual game, scaled to 18 holes, so higher is better."
+        </p>
+      </hgroup>
+    </header>
+    <div class="trends">
+      for trend in analysis.trends {
+        <TrendCard trend={trend} rounds={@rounds} limit={@limit}/>
+      }
+    </div>
+    <p class="muted">
+      "A change is only called one when it's more than luck would usually explain."
+    </p>
+  }
+}
+
+view TrendCard(trend: Trend, rounds: List<Round>, limit: Int) {
+  <article class="card stack">
+    <div class="row">
+      <h2>{trend.area.label}</h2>
+      <VerdictBadge verdict={trend.verdict}/>
+    </div>
+    <p class="change">
+      <strong>{signed(trend.change())}</strong>
+      " a round, from {signed(trend.earlier)} to {signed(trend.recent)}"
+    </p>
+    <TrendChart trend={trend} rounds={rounds} limit={limit}/>
+  </article>
+}
+
+view VerdictBadge(verdict: Verdict) {
+  match verdict {
+    :improving => <span class="badge end success"><Icon name={icons.trending_up}/>"Improving"</span>
+    :slipping => <span class="badge end danger"><Icon name={icons.trending_down}/>"Slipping"</span>
+    :steady => <span class="badge end">"No clear change"</span>
+    :too_few => <span class="badge end">"Too few shots"</span>
+  }
+}
+
+fn headline(trends: [Trend]) -> Text {
+  var sentences = List<Text>()
+  for (verdict, word) in [(Verdict.improving, "Improving"), (Verdict.slipping, "Slipping")] {
+    names =
+      trends.filter(trend => trend.verdict == verdict).map(trend => trend.area.label.lower_ascii())
+    if not names.is_empty() { sentences.push("{word}: {names.join(", ")}.") }
+  }
+
+  if sentences.is_empty() { "Nothing has clearly changed yet." } else { sentences.join(" ") }
+}

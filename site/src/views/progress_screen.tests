@@ -1,0 +1,42 @@
+import test_tabs { css, open_tab }
+import ../helpers { open_diary }
+import ../rules/helpers as golf
+
+with test_tabs
+
+fn nine_holes(line: Str, day: Int) -> Round { golf.round_of(List.filled(9, line), day: day) }
+
+test "a golfer who stops three-putting sees it in the words, the figures and the chart" {
+  (poor, good) = ("140t 15g 5g 2g in", "140t 15g 2g in")
+  rounds = [nine_holes(good, 9), nine_holes(poor, 1), nine_holes(good, 7), nine_holes(poor, 3)]
+  tab = open_diary(rounds, "/?screen=progress")
+  expect tab.texts(css("h1")) == ["Improving: putting."]
+  expect tab.has_text(css("hgroup"), "Your last 2 rounds against the 2 before them.")
+  expect tab.texts(css(".badge")).join(", ")
+    == "Too few shots, Too few shots, No clear change, Too few shots, Too few shots, Improving"
+
+  // From 2 feet she needs 38.2 / 38, from 5 feet (18 × 2.005 + 3) / 20, and from 15 feet
+  // (36 + 18 × 2.960 + 4) / 38, or 2.45. So three putts lose 0.55 a hole, and two gain 0.45.
+  expect tab.texts(css(".change"))[5] == "+18.00 a round, from −9.90 to +8.10"
+
+  // The chart's limit is 10 strokes, so each is 6 units, up from a zero at 72.
+  heights = [1, 2, 3, 4].map(
+    nth => tab.attribute(css("article:last-child circle:nth-of-type({nth})"), "cy") else ""
+  )
+  expect heights.join(" ") == "131 131 23 23"
+  expect tab.attribute(css("article:last-child .earlier"), "d") == "M32 131H168"
+  expect tab.attribute(css("article:last-child .recent"), "d") == "M176 23H312"
+}
+
+test "with too few rounds, it says how many are needed" {
+  tab = open_diary(
+    [nine_holes("140t in", 1), golf.round_of(["140t in"], day: 2)],
+    "/?screen=progress",
+  )
+  expect tab.is_visible("It needs 4 rounds of 6 holes or more, and you have 1.")
+}
+
+test "the sample has a part that's improving and a part that's slipping" {
+  expect open_tab("/?screen=progress").texts(css("h1"))
+    == ["Improving: short game. Slipping: driving."]
+}

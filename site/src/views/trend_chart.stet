@@ -1,0 +1,54 @@
+// One part of the game, round by round, with a line for the average of each half.
+import locale
+import ../rules/gains { Strokes }
+import ../rules/round { Round }
+import ../rules/trend { Trend, count_earlier }
+import ./words { signed, tenths }
+
+const left = 28.0
+const right = 316.0
+const middle = 72.0
+const half_height = 60.0
+
+// `limit` is the number of strokes at the top of the chart.
+pub view TrendChart(trend: Trend, rounds: List<Round>, limit: Int) {
+  slot = (right - left) / F64(rounds.size)
+  divide = left + slot * F64(count_earlier(rounds.size))
+  (earlier, recent) = (height(trend.earlier, limit), height(trend.recent, limit))
+
+  <svg
+    viewBox="0 0 320 162"
+    role="img"
+    aria-label="Strokes gained in each round: {trend.by_round.map(tenths).join(", ")}"
+    data-verdict={trend.verdict.name}
+  >
+    <rect class="recent-half" x={divide} y="4" width={right - divide} height="136" rx="6"/>
+    <path class="zero" d="M{left} {middle}H{right}"/>
+    <text class="tick" x={left - 6.0} y={middle - half_height + 4.0}>"+{limit}"</text>
+    <text class="tick" x={left - 6.0} y={middle + 4.0}>"0"</text>
+    <text class="tick" x={left - 6.0} y={middle + half_height + 4.0}>"−{limit}"</text>
+    <path class="average earlier" d="M{left + 4.0} {earlier}H{divide - 4.0}"/>
+    <path class="average recent" d="M{divide + 4.0} {recent}H{right - 4.0}"/>
+    for position, round in rounds key round.id {
+      gained = trend.by_round[position]
+      <circle
+        cx={left + slot * (F64(position) + 0.5)}
+        cy={height(gained, limit)}
+        r="4"
+        data-tip="{round.course}, {locale.date(round.date)}: {signed(gained)}"
+      />
+    }
+    <text x={left} y="157">{locale.date(rounds[0].date)}</text>
+    <text class="tick" x={right} y="157">{locale.date(rounds[rounds.size - 1].date)}</text>
+  </svg>
+}
+
+fn height(gained: Strokes, limit: Int) -> F64 {
+  (middle - half_height * F64(gained) / F64(limit)).round()
+}
+
+// The charts share one scale, so that a change in one can be compared with a change in another.
+pub fn shared_limit(trends: [Trend]) -> Int {
+  largest = trends.flat_map(trend => trend.by_round).map(gained => gained.abs()).max() else 0.00
+  max(1, largest.to_int(:ceiling))
+}
