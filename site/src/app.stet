@@ -10,16 +10,23 @@ import ./views/practice_screen { PracticeScreen }
 import ./views/progress_screen { ProgressScreen }
 import ./views/round_screen { RoundScreen }
 import ./views/rounds_screen { RoundsScreen }
+import ./views/situations_screen { SituationsScreen }
 
 const config = site.Config { base: "./" }
 
 table Screen | label: Str {
   practice   | "Practice"
   progress   | "Progress"
+  situations | "Situations"
   rounds     | "Rounds"
 }
 
-view Page(screen: Screen = :practice, round: Text? = none, edit hole: Int = 1) at "/" {
+view Page(
+  screen: Screen = :practice,
+  round: Text? = none,
+  edit hole: Int = 1,
+  edit from: Int? = none,
+) at "/" {
   var is_starting_round = false
 
   <title>"{screen.label} · Where My Golf Strokes Go"</title>
@@ -41,6 +48,7 @@ view Page(screen: Screen = :practice, round: Text? = none, edit hole: Int = 1) a
         match screen {
           :practice => <PracticeScreen/>
           :progress => <ProgressScreen/>
+          :situations => <SituationsScreen from={edit @from}/>
           :rounds => if round is some(id) {
             <RoundScreen id={id} hole_number={edit @hole}/>
           } else {
@@ -69,6 +77,7 @@ view Navigation(current: Screen) {
         match screen {
           :practice => <Icon name={icons.target}/>
           :progress => <Icon name={icons.trending_up}/>
+          :situations => <Icon name={icons.waypoints}/>
           :rounds => <Icon name={icons.notebook_pen}/>
         }
         {screen.label}

@@ -50,6 +50,11 @@ pub fn Chain.shots_from(self, situation: Situation) -> Int {
   shots
 }
 
+// The situations that a shot has started or ended in.
+pub fn Chain.visited(self) -> List<Situation> {
+  all_situations.filter(it => @counts.any((step, _) => step.from == it or step.to == :at(it)))
+}
+
 pub data Lead { to: Outcome, shots: Int, penalties: Int }
 
 // Where her shots from a situation have ended, most often first.

@@ -99,6 +99,7 @@ fn side(position: Int) -> F64 {
 }
 
 table sideways(surface: Surface) -> F64 {
+  :tee   => 12.0
   :sand  => 42.0
   :rough => 58.0
   :trees => 90.0

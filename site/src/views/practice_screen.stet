@@ -79,7 +79,11 @@ view Evidence(opportunity: Opportunity) {
     "You haven't logged any of these yet."
   } else {
     "You've missed {opportunity.misses} of {opportunity.shots}, or {opportunity.misses_per_round.to_fixed(1)} a round."
-    if opportunity.focus is some(situation) { " Costliest: {situation.label()}." }
+    if opportunity.focus is some(situation) {
+      " Costliest: "
+      <a href="?screen=situations&from={situation.index()}">{situation.label()}</a>
+      "."
+    }
     <small>"A miss is {describe_miss(opportunity.area)}."</small>
   }
 }
