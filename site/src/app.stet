@@ -3,11 +3,12 @@
 import icons { Icon }
 import router
 import site
+import widgets/toasts { ToastList }
 import widgets/tooltips { Tooltips }
 import ./diary
-import ./views/new_round { NewRoundDialog }
 import ./views/practice_screen { PracticeScreen }
 import ./views/progress_screen { ProgressScreen }
+import ./views/round_dialog { RoundDialog }
 import ./views/round_screen { RoundScreen }
 import ./views/rounds_screen { RoundsScreen }
 import ./views/situations_screen { SituationsScreen }
@@ -58,11 +59,12 @@ view Page(
       }
     </main>
   </div>
+  <ToastList/>
   <Tooltips/>
   if @is_starting_round {
-    <NewRoundDialog
+    <RoundDialog
       on.close={@is_starting_round = false}
-      on.start={
+      on.save={
         @is_starting_round = false
         router.push("?screen=rounds&round={value}")
       }

@@ -1,6 +1,7 @@
 // Her rounds, which are saved in the browser, and the sample that stands in until she has some.
 import storage
 import time { Date }
+import widgets/toasts
 import ./rules/hole { Change }
 import ./rules/round { Length, Par, Round, blank_round, in_order }
 import ./rules/sample
@@ -56,4 +57,25 @@ pub fn log_line(id: HoleId, line: Str, first_surface: Surface) {
 
 pub fn choose_par(id: HoleId, par: Par?) {
   change_round(id.round, round => round.holes[id.position].chosen_par = par)
+}
+
+// Returns false, and changes nothing, if the round has more holes logged than `length` allows.
+pub fn set_details(id: Str, course: Str, date: Date, length: Length) -> Bool {
+  var fits = true
+  change_round(id, round => {
+    fits = round.resize(length)
+    if fits { (round.course, round.date) = (course, date) }
+  })
+
+  fits
+}
+
+pub action delete_round(round: Round) {
+  overlap if running
+
+  was_sample = @samples.swap_remove(round.id) is not none
+  if not was_sample { @saved.remove(round.id) }
+  if await toasts.show_with_button("Deleted the round at {round.course}.", "Undo") {
+    if was_sample { @samples[round.id] = round } else { @saved.set(round.id, round) }
+  }
 }

@@ -75,3 +75,20 @@ pub fn in_order(take rounds: List<Round>) -> List<Round> {
   rounds.sort_by(round => (round.date, round.id[..]))
   rounds
 }
+
+// Returns false, rather than drop a hole that she has started to log.
+pub fn Round.resize(edit self, length: Length) -> Bool {
+  claim if result { @holes.size == length.holes } else { identical(self, old self) }
+  claim every position, hole in old @holes {
+    if hole.play.is_started() { @holes.get(position) == hole }
+  }
+
+  if length.holes >= @holes.size {
+    @holes = @holes + List.filled(length.holes - @holes.size, CardHole {})
+  } else {
+    if @holes[length.holes..].any(hole => hole.play.is_started()) { return false }
+    @holes.truncate(length.holes)
+  }
+
+  true
+}

@@ -1,9 +1,13 @@
 // One round: its scorecard, and the hole that's open.
+import icons { Icon }
 import locale
+import router
+import widgets/menus { Menu, MenuItem }
 import ../diary
 import ../rules/round { Round }
 import ../rules/step { count_played }
 import ./hole_panel { HolePanel }
+import ./round_dialog { RoundDialog }
 import ./round_gains { RoundGains }
 import ./scorecard { Scorecard }
 import ./words { against_par, progress }
@@ -38,12 +42,35 @@ view Heading(round: Round) {
       <h1>{round.course}</h1>
       <p>"{locale.date(round.date, style: :long)} · {progress(round)}"</p>
     </hgroup>
-    <p class="round-score">
-      if round.score() is some(score) {
-        <strong>"{score}"</strong> " {against_par(round.over_par())}"
-      } else if round.count_finished() > 0 {
-        "No score. {round.finished_strokes()} strokes on {round.count_finished().with_noun("finished hole", "finished holes")}."
-      }
-    </p>
+    <div class="row">
+      <p class="round-score">
+        if round.score() is some(score) {
+          <strong>"{score}"</strong> " {against_par(round.over_par())}"
+        } else if round.count_finished() > 0 {
+          "No score. {round.finished_strokes()} strokes on {round.count_finished().with_noun("finished hole", "finished holes")}."
+        }
+      </p>
+      <RoundMenu round={round}/>
+    </div>
   </header>
+}
+
+view RoundMenu(round: Round) {
+  var is_editing = false
+
+  <Menu class="icon" aria-label="More for this round">
+    view label() { <Icon name={icons.ellipsis}/> }
+    <MenuItem on.click={@is_editing = true}>"Change its details"</MenuItem>
+    <MenuItem
+      on.click={
+        diary.delete_round(round)
+        router.replace("?screen=rounds")
+      }
+    >
+      "Delete this round"
+    </MenuItem>
+  </Menu>
+  if @is_editing {
+    <RoundDialog round={round} on.close={@is_editing = false} on.save={@is_editing = false}/>
+  }
 }

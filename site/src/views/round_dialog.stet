@@ -1,4 +1,4 @@
-// The form that starts a round.
+// The form that starts a round, or changes its details.
 import locale
 import text_search
 import time { Date }
@@ -6,15 +6,16 @@ import unicode
 import widgets/combobox { Combobox }
 import widgets/dialog { Dialog }
 import ../diary
-import ../rules/round { Length }
+import ../rules/round { Length, Round }
 
-pub view NewRoundDialog(on.close, on.start: Text) {
-  var course = ""
-  var date: Date? = locale.local_date(Clock.now())
-  var length = Length.eighteen
+// `round` is none for a new one. `on.save` is given the round's id.
+pub view RoundDialog(round: read Round? = none, on.close, on.save: Text) {
+  var course: Text = round?.course else ""
+  var date: Date? = if round is some(known) { known.date } else { locale.local_date(Clock.now()) }
+  var length = if round?.holes.size == 9 { Length.nine } else { Length.eighteen }
   var problem = ""
 
-  fn start() {
+  fn save() {
     name = unicode.trim(@course)
     if name.is_empty() {
       @problem = "Give the course's name."
@@ -31,12 +32,19 @@ pub view NewRoundDialog(on.close, on.start: Text) {
       return
     }
 
-    on.start(diary.start_round(name, day, @length))
+    known = round else return on.save(diary.start_round(name, day, @length))
+    if diary.set_details(known.id, name, day, @length) {
+      on.save(known.id)
+    } else {
+      @problem = "There are holes logged after the ninth."
+    }
   }
 
-  <Dialog aria-label="Log a round" on.close={on.close()}>
-    <form on.submit={start()}>
-      <h2>"Log a round"</h2>
+  title = if round is none { "Log a round" } else { "Round details" }
+
+  <Dialog aria-label={title} on.close={on.close()}>
+    <form on.submit={save()}>
+      <h2>{title}</h2>
       <CourseField course={edit @course}/>
       <label>"Date" <input type="date" value={edit @date}/></label>
       <label>
@@ -48,7 +56,9 @@ pub view NewRoundDialog(on.close, on.start: Text) {
       if not @problem.is_empty() { <p class="danger" role="alert">{@problem}</p> }
       <footer>
         <button type="button" on.click={on.close()}>"Cancel"</button>
-        <button class="primary">"Start"</button>
+        <button class="primary">
+          if round is none { "Start" } else { "Save" }
+        </button>
       </footer>
     </form>
   </Dialog>

@@ -1,0 +1,53 @@
+import test_tabs { BrowserTab, css, open_tab, wait }
+import ../helpers { cells, marks, open_diary }
+import ../rules/helpers as golf
+
+with test_tabs
+
+fn choose(tab: BrowserTab, item: Str) {
+  tab.click("More for this round")
+  tab.click(item)
+}
+
+test "a round's course, date and length can be changed, and its shots stay" {
+  tab = open_diary([golf.round_of(["140t 2g in"])], "/?screen=rounds&round=round-1")
+  choose(tab, "Change its details")
+  expect tab.value("Course") == "Heath"
+    and tab.value("Date") == "2026-03-01"
+    and tab.value("Holes") == "nine"
+  tab.type("Course", "Moor")
+  tab.type("Date", "2025-12-31")
+  tab.type("Holes", "18")
+  tab.click("Save")
+  expect tab.texts(css("h1")) == ["Moor"] and marks(tab) == "2"
+  expect tab.is_visible("December 31, 2025 · 1 finished, 17 to log")
+}
+
+test "a round isn't cut to nine holes if that would lose one" {
+  tab = open_diary([golf.round_of(List.filled(10, "140t in"[..]))], "/?screen=rounds&round=round-1")
+  choose(tab, "Change its details")
+  tab.type("Course", "Moor")
+  tab.type("Holes", "9")
+  tab.click("Save")
+  expect tab.is_visible("There are holes logged after the ninth.")
+  tab.click("Cancel")
+  expect tab.texts(css("h1")) == ["Heath"] and tab.count(css(".mark")) == 18
+}
+
+test "a deleted round comes back with Undo, even if it was her only one" {
+  tab = open_diary([golf.round_of(["140t 2g in"])], "/?screen=rounds&round=round-1")
+  choose(tab, "Delete this round")
+  expect tab.is_visible("This is a sample season.")
+  tab.click("Undo")
+  wait(1s)
+  tab.reload()
+  expect cells(tab, 3) == ["1 finished, 8 to log"]
+}
+
+test "deleting one of the sample's rounds, and undoing that, saves nothing" {
+  tab = open_tab("/?screen=rounds&round=sample-3")
+  choose(tab, "Delete this round")
+  expect cells(tab, 1).size == 13
+  tab.click("Undo")
+  expect cells(tab, 1).size == 14 and tab.is_visible("This is a sample season.")
+}
