@@ -45,6 +45,11 @@ view Page(
     </header>
     <main class="flow" aria-busy={diary.is_loading}>
       if not diary.is_loading {
+        if diary.unreadable_count > 0 {
+          <p class="alert warning">
+            "{diary.unreadable_count.with_noun("saved round", "saved rounds")} couldn't be read, and so won't be counted."
+          </p>
+        }
         if diary.is_sample { <SampleNotice/> }
         match screen {
           :practice => <PracticeScreen/>

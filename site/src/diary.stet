@@ -2,6 +2,7 @@
 import storage
 import time { Date }
 import widgets/toasts
+import ./rules/backup
 import ./rules/hole { Change }
 import ./rules/round { Length, Par, Round, blank_round, in_order }
 import ./rules/sample
@@ -16,6 +17,7 @@ var samples = Map.of(sample.sample_season(), round => (round.id, round))
 var is_sample_chosen = false
 
 pub live is_loading = @saved.is_loading
+pub live unreadable_count = @saved.unreadable.size
 pub live own_rounds = in_order(@saved.all.values())
 pub live is_sample = @is_sample_chosen or @saved.all.is_empty()
 
@@ -38,7 +40,11 @@ pub fn find(id: Str) -> Round? {
 
 // Does nothing if the round has gone, as it may have in another tab.
 pub fn change_round<E>(id: Str, change: fn(edit Round) fails E) fails E {
-  if edit @samples.get(id) is some(round) { change(edit round) } else { @saved.change(id, change) }
+  if not @is_sample {
+    @saved.change(id, change)
+  } else if edit @samples.get(id) is some(round) {
+    change(edit round)
+  }
 }
 
 // Where a hole is in the diary.
@@ -73,9 +79,17 @@ pub fn set_details(id: Str, course: Str, date: Date, length: Length) -> Bool {
 pub action delete_round(round: Round) {
   overlap if running
 
-  was_sample = @samples.swap_remove(round.id) is not none
-  if not was_sample { @saved.remove(round.id) }
+  was_sample = copy @is_sample
+  if was_sample { _ = @samples.swap_remove(round.id) } else { @saved.remove(round.id) }
   if await toasts.show_with_button("Deleted the round at {round.course}.", "Undo") {
     if was_sample { @samples[round.id] = round } else { @saved.set(round.id, round) }
   }
+}
+
+// Returns how many rounds were added.
+pub fn restore(backed_up: [Round]) -> Int {
+  missing = backup.missing_rounds(backed_up, @own_rounds)
+  for round in missing { @saved.set(round.id, round) }
+  @is_sample_chosen = false
+  missing.size
 }

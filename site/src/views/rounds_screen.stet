@@ -5,6 +5,7 @@ import time { Date }
 import extra/data_table { column }
 import ../diary
 import ../rules/round { Round }
+import ./backup_section { BackupSection }
 import ./words { against_par }
 
 data Row {
@@ -65,4 +66,5 @@ pub view RoundsScreen() {
     }
   </data_table.Table>
   if @table.page_count > 1 { <data_table.Footer table={@table}/> }
+  <BackupSection/>
 }

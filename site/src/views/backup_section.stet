@@ -1,0 +1,61 @@
+// Moves the diary in and out of this browser.
+import browser
+import icons { Icon }
+import uploads { FileButton }
+import widgets/toasts
+import ../diary
+import ../rules/backup
+
+action restore(file: File) {
+  queue if running
+
+  text = await Files.read_text(file) else ""
+  rounds = backup.read(text) else {
+    toasts.show(
+      "That isn't a backup from this page, or it's damaged. Nothing was changed.",
+      kind: :error,
+    )
+    return
+  }
+
+  added = diary.restore(rounds)
+  toasts.show(
+    if added == 0 {
+      "That backup has no rounds that you don't."
+    } else {
+      "Added {added.with_noun("round", "rounds")}."
+    }
+  )
+}
+
+fn download() {
+  Files.download(File([backup.write(diary.own_rounds)], "golf-diary.json"))
+}
+
+pub view BackupSection() {
+  <section>
+    <hgroup>
+      <h2>"Your diary lives in this browser"</h2>
+      <p>
+        "Keep a backup, or use one to move to another device. Restoring adds the rounds that are missing, and changes no others."
+      </p>
+    </hgroup>
+    <div class="row">
+      <button disabled={diary.own_rounds.is_empty()} on.click={download()}>
+        <Icon name={icons.download}/>"Download a backup"
+      </button>
+      <FileButton
+        accept=".json,application/json"
+        multiple={false}
+        on.files={for file in value { restore(file) }}
+      >
+        <Icon name={icons.upload}/>"Restore a backup"
+      </FileButton>
+      if not diary.is_sample {
+        <a class="end" href="?screen=practice" on.click={diary.show_sample(true)}>
+          "Look at the sample season"
+        </a>
+      }
+    </div>
+  </section>
+}
