@@ -3,6 +3,7 @@ import storage
 import time { Date }
 import widgets/toasts
 import ./rules/backup
+import ./rules/course { copy_pars }
 import ./rules/hole { Change }
 import ./rules/round { Length, Par, Round, blank_round, in_order }
 import ./rules/sample
@@ -29,7 +30,9 @@ pub fn show_sample(is_shown: Bool) { @is_sample_chosen = is_shown }
 // A new round is always her own, even while the sample is showing. Returns its id.
 pub fn start_round(course: Str, date: Date, length: Length) -> Text {
   id = "{Clock.now().ms()}-{Random.below(1_000_000)}"
-  @saved.set(id, blank_round(id, course, date, length))
+  var round = blank_round(id, course, date, length)
+  copy_pars(edit round, @own_rounds)
+  @saved.set(id, round)
   @is_sample_chosen = false
   id
 }

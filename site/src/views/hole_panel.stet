@@ -2,6 +2,7 @@
 import icons { Icon }
 import ../analysis
 import ../diary { HoleId }
+import ../rules/course { known_length }
 import ../rules/hole { Hole }
 import ../rules/round { Round }
 import ./hole_sketch { HoleSketch }
@@ -29,7 +30,7 @@ pub view HolePanel(round: Round, position: Size, on.move: Size) {
       </div>
       <ShotList hole={@hole} on.change={diary.change_hole(@id, value)}/>
       if @hole.ending == :open {
-        <ShotForm id={@id} hole={@hole}/>
+        <ShotForm id={@id} hole={@hole} known_length={known_length(round, position, diary.rounds)}/>
       } else {
         <Result hole={@hole}/>
         <div class="row">

@@ -104,3 +104,15 @@ test "two tabs take turns on one hole without losing a shot" {
   wait(1s)
   expect marks(first) == "2" and marks(second) == "2"
 }
+
+test "at a course that she has played, the pars and the holes' lengths are offered again" {
+  tab = open_diary([golf.round_of(["420t 9g in"])], "/?screen=rounds&round=round-1")
+  tab.type("Par", "Par 5")
+  start_round(tab, "heath")
+  expect tab.value("Par") == "5"
+  expect tab.attribute("Distance to the hole", "placeholder") == "420, as last time"
+  tab.click("Add shot")
+  expect tab.value("Distance of shot 1") == "420"
+  tab.click("Add shot")
+  expect tab.is_visible("Type how far it was to the hole.") and tab.count(css(".shots li")) == 1
+}

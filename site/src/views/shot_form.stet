@@ -3,13 +3,14 @@ import icons { Icon }
 import ../diary { HoleId }
 import ../rules/hole { Change, Hole }
 import ../rules/shorthand { Mistake, letter, likely_surface }
-import ../rules/shot { Surface, max_distance }
+import ../rules/shot { Distance, Surface, max_distance }
 
-pub view ShotForm(id: HoleId, hole: Hole) {
+pub view ShotForm(id: HoleId, hole: Hole, known_length: Distance?) {
   var line = ""
   var chosen: Surface? = none
   var problem = ""
   live surface = @chosen else likely_surface(hole)
+  live offered = if hole.shots.is_empty() and @surface == :tee { known_length } else { none }
 
   // Returns false if what she typed can't be logged.
   fn log() -> Bool {
@@ -23,12 +24,17 @@ pub view ShotForm(id: HoleId, hole: Hole) {
     true
   }
 
+  fn add() {
+    if @line.is_blank() and @offered is some(yards) { @line = "{yards}" }
+    _ = log()
+  }
+
   // A distance that she has typed, but not added, is the hole's last shot.
   fn end(ending: Change) {
     if @line.is_blank() or log() { diary.change_hole(id, ending) }
   }
 
-  <form class="shot-form" on.submit={_ = log()}>
+  <form class="shot-form" on.submit={add()}>
     <h3>"Where did shot {hole.shots.size + 1} start?"</h3>
     <SurfaceButtons
       selected={@surface}
@@ -42,7 +48,9 @@ pub view ShotForm(id: HoleId, hole: Hole) {
         <input
           id="distance"
           aria-label="Distance to the hole"
-          placeholder="Distance to the hole"
+          placeholder={
+            if @offered is some(yards) { "{yards}, as last time" } else { "Distance to the hole" }
+          }
           inputmode="numeric"
           autocomplete="off"
           autofocus
