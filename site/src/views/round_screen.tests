@@ -116,3 +116,13 @@ test "at a course that she has played, the pars and the holes' lengths are offer
   tab.click("Add shot")
   expect tab.is_visible("Type how far it was to the hole.") and tab.count(css(".shots li")) == 1
 }
+
+test "picking up never finishes a hole, whatever is left in the field" {
+  tab = open_new_round()
+  tab.type("Distance to the hole", "140 in")
+  tab.click("I picked up")
+  expect marks(tab) == "" and tab.count(css("form [role=alert]")) == 1
+  tab.type("Distance to the hole", "140")
+  tab.double_click("I picked up")
+  expect marks(tab) == "✕"
+}

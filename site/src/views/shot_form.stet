@@ -1,7 +1,7 @@
 // Logs the next shot of an open hole, or ends it.
 import icons { Icon }
 import ../diary { HoleId }
-import ../rules/hole { Change, Hole }
+import ../rules/hole { Hole }
 import ../rules/shorthand { Mistake, letter, likely_surface }
 import ../rules/shot { Distance, Surface, max_distance }
 
@@ -12,27 +12,19 @@ pub view ShotForm(id: HoleId, hole: Hole, known_length: Distance?) {
   live surface = @chosen else likely_surface(hole)
   live offered = if hole.shots.is_empty() and @surface == :tee { known_length } else { none }
 
-  // Returns false if what she typed can't be logged.
-  fn log() -> Bool {
-    Window.focus("distance")
-    diary.log_line(id, copy @line, @surface) catch mistake {
+  fn log(words: Text) {
+    diary.log_line(id, words, @surface) catch mistake {
       @problem = explain(mistake)
-      return false
+      return
     }
 
     (@line, @chosen, @problem) = ("", none, "")
-    true
   }
 
-  fn add() {
-    if @line.is_blank() and @offered is some(yards) { @line = "{yards}" }
-    _ = log()
-  }
+  fn add() { log(if @line.is_blank() and @offered is some(yards) { "{yards}" } else { @line }) }
 
   // A distance that she has typed, but not added, is the hole's last shot.
-  fn end(ending: Change) {
-    if @line.is_blank() or log() { diary.change_hole(id, ending) }
-  }
+  fn end(word: Str) { log("{@line} {word}") }
 
   <form class="shot-form" on.submit={add()}>
     <h3>"Where did shot {hole.shots.size + 1} start?"</h3>
@@ -59,18 +51,18 @@ pub view ShotForm(id: HoleId, hole: Hole, known_length: Distance?) {
         />
         <span>{@surface.unit}</span>
       </div>
-      <button class="primary">"Add shot"</button>
+      <button class="primary" on.click={Window.focus("distance")}>"Add shot"</button>
     </div>
     if not @problem.is_empty() { <p class="danger" role="alert">{@problem}</p> }
     <div class="row">
       <button
         type="button"
         disabled={hole.shots.is_empty() and @line.is_blank()}
-        on.click={end(:hole_out)}
+        on.click={end("in")}
       >
         <Icon name={icons.flag}/>"It went in"
       </button>
-      <button type="button" class="ghost" on.click={end(:abandon)}>"I picked up"</button>
+      <button type="button" class="ghost" on.click={end("x")}>"I picked up"</button>
     </div>
     <p class="muted wide-only">
       "Or type a whole hole, such as " <code>"380t 140r+1 12g 2g in"</code>
