@@ -8,3 +8,18 @@ test "the first screen sets the sample's advice against its golfer's hunch" {
   tab.type("What do you blame?", "Approach")
   expect tab.texts(css("h1")) == ["You're right. Practice your approach shots."]
 }
+
+test "every screen fits a phone" {
+  set_time_limit(120s)
+  tab = open_tab("/")
+  tab.resize(360, 740)
+  for address in ["practice", "progress", "situations", "rounds", "rounds&round=sample-1"] {
+    tab.visit("/?screen={address}")
+    expect tab.count(css("h1")) == 1 and not tab.overflows_horizontally(css("html"))
+  }
+}
+
+test "clicking and typing at random never breaks the page" {
+  set_time_limit(120s)
+  open_tab(each("/", "/?screen=rounds&round=sample-2")).run_random_steps(60)
+}

@@ -126,10 +126,13 @@ fn Game.opportunity(self, area: Area, mended: Percent) -> Opportunity {
   }
 }
 
-// None if she has no misses that are known to cost anything.
+// Anything less would be shown as 0.0.
+const least_saving: Strokes = 0.05
+
+// None if no practice is known to save anything.
 pub fn Game.best_practice(self, mended: Percent) -> Area? {
   best = try @opportunities(mended).first()
-  if best.saving > 0.00 { best.area } else { none }
+  if best.saving >= least_saving { best.area } else { none }
 }
 
 pub const holes_for_confidence = 54

@@ -4,14 +4,22 @@ import ../diary
 import ../rules/area { Area, describe_miss }
 import ../rules/gains { Strokes, rounded }
 import ../rules/practice { Opportunity }
+import ./method { Method }
 import ./verdict { Verdict }
 import ./words { tenths }
 
 pub view PracticeScreen() {
+  <Verdict/>
+  if analysis.game.holes_played() > 0 {
+    <Totals/>
+    <Ranking/>
+  }
+  <Method/>
+}
+
+view Ranking() {
   live ranked = analysis.game.opportunities(analysis.mended)
 
-  <Verdict/>
-  <Totals/>
   <section>
     <header>
       <hgroup>

@@ -21,7 +21,9 @@ pub view ShotForm(id: HoleId, hole: Hole, known_length: Distance?) {
     (@line, @chosen, @problem) = ("", none, "")
   }
 
-  fn add() { log(if @line.is_blank() and @offered is some(yards) { "{yards}" } else { @line }) }
+  fn add() {
+    log(if @line.is_blank() and @offered is some(yards) { "{yards}" } else { @line })
+  }
 
   // A distance that she has typed, but not added, is the hole's last shot.
   fn end(word: Str) { log("{@line} {word}") }

@@ -1,0 +1,30 @@
+// Says how the figures are worked out, and how far to trust them.
+import ../rules/chain { guess_weight }
+
+pub view Method() {
+  <section>
+    <h2>"How it works"</h2>
+    <div class="columns">
+      <div class="stack">
+        <h3>"It learns your game"</h3>
+        <p class="muted">
+          "Each shot ends where the next begins. From those links, the page works out the strokes that you usually need from every situation. "
+          "A starting guess counts as {guess_weight.to_fixed(0)} shots in each, until your own outweigh it."
+        </p>
+      </div>
+      <div class="stack">
+        <h3>"It replays your rounds"</h3>
+        <p class="muted">
+          "Some of your misses are swapped for your own good shots from the same situation, and everything that follows is worked out again. "
+          "It can't know which part you'd find easiest to improve."
+        </p>
+      </div>
+      <div class="stack">
+        <h3>"It doesn't invent scores"</h3>
+        <p class="muted">
+          "A hole that you picked up on has no score. Its last shot is left out, since nobody knows where that ended, and the shots before it still count."
+        </p>
+      </div>
+    </div>
+  </section>
+}
