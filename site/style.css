@@ -1,6 +1,6 @@
 @import "stet/look";
 
-@palette { color: #1d6b47; gray: warm }
+@palette { color: #1d6b47 }
 
 :root {
   --radius: 0.6rem;
@@ -9,6 +9,8 @@
 
   --background: light-dark(#faf8f1, #111814);
   --card: light-dark(#ffffff, #19231d);
+  --secondary: light-dark(#edeadd, #27322b);
+  --muted: light-dark(#f3f0e5, #212c25);
 
   /* A gain and a loss always have a sign too, so that nothing depends on telling these apart. */
   --gain: light-dark(#17714a, #6fd39b);
@@ -32,4 +34,13 @@ main.flow > section { border-color: var(--border); }
 [data-surface=sand] { --surface: #e6cf8f; }
 [data-surface=trees] { --surface: #27573a; }
 [data-surface=green] { --surface: #aadd8e; }
-.swatch { display: inline-block; flex: none; width: 0.7em; height: 0.7em; border-radius: 50%; background: var(--surface); box-shadow: 0 0 0 1px #0003; }
+
+.swatch {
+  display: inline-block;
+  flex: none;
+  width: 0.7em;
+  height: 0.7em;
+  border-radius: 50%;
+  background: var(--surface);
+  box-shadow: 0 0 0 1px #0003;
+}

@@ -97,8 +97,10 @@ view SampleNotice() {
   <aside class="sample-notice">
     <p>
       <strong>"This is a sample season."</strong>
-      " Change anything you like, since it isn't saved."
-      if diary.own_rounds.is_empty() { " Log a round, and your own diary takes its place." }
+      " Changes to it aren't saved."
+      if diary.own_rounds.is_empty() {
+        " Log where each of your own shots started, and the page learns your game instead."
+      }
     </p>
     if not diary.own_rounds.is_empty() {
       <button class="small" on.click={diary.show_sample(false)}>"Back to my diary"</button>

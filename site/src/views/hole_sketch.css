@@ -1,4 +1,11 @@
-.sketch { display: block; width: 100%; max-height: 30rem; border-radius: var(--radius); background: #4c8a4d; }
+.sketch {
+  display: block;
+  width: 100%;
+  max-height: 30rem;
+  border-radius: var(--radius);
+  background: #4c8a4d;
+}
+
 [data-surface] { fill: var(--surface); }
 .fairway { fill: #7dbb6b; }
 .fringe { fill: #8fca79; }

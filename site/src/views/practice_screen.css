@@ -3,7 +3,7 @@
 
 .ranking li {
   display: grid;
-  grid-template-columns: 15rem 1fr 4rem;
+  grid-template-columns: 17.5rem 1fr 4rem;
   gap: 0.5rem 1.5rem;
   align-items: start;
   padding: 1.1rem 1.25rem;
@@ -12,10 +12,18 @@
 
 .ranking li.best { background: var(--card); box-shadow: 0 0 0 1px var(--border); }
 .name { display: flex; flex-wrap: wrap; align-items: center; gap: 0.15rem 0.6rem; }
-.name h3 { font-size: 1.2rem; }
+.name h3 { margin: 0; font-size: 1.2rem; }
 .name small { flex-basis: 100%; color: var(--muted-foreground); }
 .track { height: 0.9rem; margin: 0.35rem 0 0.55rem; }
-.bar { height: 100%; min-width: 3px; border-radius: 0.45rem; background: var(--bar); transition: width 0.25s; }
+
+.bar {
+  height: 100%;
+  min-width: 3px;
+  border-radius: 0.45rem;
+  background: var(--bar);
+  transition: width 0.25s;
+}
+
 .best .bar { background: var(--gain); }
 .evidence small { display: block; color: var(--muted-foreground); }
 .saving { font: 400 1.9rem/1 var(--font-heading); text-align: end; }

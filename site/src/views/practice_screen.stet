@@ -55,7 +55,7 @@ view Totals() {
 
   <dl class="stats">
     <div><dt>"Your usual 18 holes"</dt><dd>{tenths(@usual)}</dd></div>
-    <div><dt>"With {analysis.mended}% of all misses fixed"</dt><dd>{tenths(@improved)}</dd></div>
+    <div><dt>"With {analysis.mended}% fewer misses"</dt><dd>{tenths(@improved)}</dd></div>
     <div><dt>"Rounds logged"</dt><dd>{diary.rounds.size.with_commas()}</dd></div>
     <div>
       <dt>"Shots learned from"</dt>

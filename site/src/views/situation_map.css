@@ -1,8 +1,25 @@
-.map { position: relative; overflow: hidden; container-type: inline-size; border-radius: 1.25rem; background: #17503a; }
+.map {
+  position: relative;
+  overflow: hidden;
+  container-type: inline-size;
+  border-radius: 1.25rem;
+  background: #17503a;
+}
+
 svg { display: block; width: 100%; }
 rect, ellipse { fill: var(--surface); }
 .fringe { fill: #7dbb6b; }
-.lane { fill: #0c2a1e; font-size: 12.5px; font-weight: 700; text-anchor: middle; }
+
+.lane {
+  fill: #0c2a1e;
+  stroke: var(--surface);
+  stroke-width: 5;
+  paint-order: stroke;
+  font-size: 12.5px;
+  font-weight: 700;
+  text-anchor: middle;
+}
+
 .lane[data-surface=trees], .lane[data-surface=rough] { fill: #fff; }
 .band { fill: #cfe3d5; font-size: 11px; text-anchor: end; }
 .route { fill: none; stroke: #fff; stroke-linecap: round; opacity: 0.8; }

@@ -25,6 +25,11 @@ pub view SituationMap(chosen: Situation, leads: List<Lead>, on.choose: Situation
           stroke-width={(1.0 + 22.0 * F64(lead.shots) / F64(shots)).to_fixed(1)}
         />
       }
+      for position, surface in lanes key position {
+        <text class="lane" data-surface={surface.name} x={lane_x(position)} y="248">
+          {surface.label}
+        </text>
+      }
       <circle class="cup" cx={cup.x} cy={cup.y} r="6"/>
       <path class="pole" d="M{cup.written()}v-36"/>
       <path class="flag" d="M{cup.written()}m1 -36l20 7-20 7Z"/>
@@ -57,9 +62,6 @@ view Course() {
       height="502"
       rx="26"
     />
-    <text class="lane" data-surface={surface.name} x={lane_x(position)} y="248">
-      {surface.label}
-    </text>
   }
   <ellipse class="fringe" cx={cup.x} cy={cup.y} rx="166" ry="102"/>
   <ellipse data-surface="green" cx={cup.x} cy={cup.y} rx="158" ry="95"/>

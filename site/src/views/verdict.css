@@ -14,7 +14,16 @@ h1 { font-size: clamp(1.8rem, 3.6vw, 2.75rem); line-height: 1.12; font-weight: 4
 h1 em { display: block; color: #f3d477; }
 .lead { font-size: 1.125rem; line-height: 1.5; }
 .confidence { color: #bcd6c5; font-size: 0.9rem; }
-.hunch { display: flex; flex-wrap: wrap; align-items: center; gap: 0.75rem; margin-top: 0.25rem; color: inherit; }
+
+.hunch {
+  display: flex;
+  flex-wrap: wrap;
+  align-items: center;
+  gap: 0.75rem;
+  margin-top: 0.25rem;
+  color: inherit;
+}
+
 .hunch select { width: auto; }
 
 .landscape { position: absolute; right: 0; bottom: 0; margin: 0; width: min(34rem, 48%); }
@@ -27,7 +36,15 @@ h1 em { display: block; color: #f3d477; }
 .pole { stroke: #f4f1e4; stroke-width: 2.5; stroke-linecap: round; }
 .flag { fill: #ee6c4d; }
 .ball { fill: #fff; }
-.flight { fill: none; stroke: #f4f1e4; stroke-width: 2.5; stroke-linecap: round; stroke-dasharray: 0 10; opacity: 0.7; }
+
+.flight {
+  fill: none;
+  stroke: #f4f1e4;
+  stroke-width: 2.5;
+  stroke-linecap: round;
+  stroke-dasharray: 0 10;
+  opacity: 0.7;
+}
 
 @media (max-width: 760px) {
   .verdict { padding-bottom: 9rem; }
