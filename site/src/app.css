@@ -12,7 +12,7 @@
 .sample-notice p { max-width: none; }
 
 /* Between a phone and a laptop, the bar has room for the links' words but not their icons. */
-@media (min-width: 641px) and (max-width: 960px) {
+@media (min-width: 769px) and (max-width: 960px) {
   .brand { font-size: 1rem; }
   nav :global(svg) { display: none; }
 }

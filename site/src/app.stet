@@ -2,7 +2,6 @@
 // serve every address.
 import icons { Icon }
 import router
-import site
 import widgets/toasts { ToastList }
 import widgets/tooltips { Tooltips }
 import ./diary
@@ -12,8 +11,6 @@ import ./views/round_dialog { RoundDialog }
 import ./views/round_screen { RoundScreen }
 import ./views/rounds_screen { RoundsScreen }
 import ./views/situations_screen { SituationsScreen }
-
-const config = site.Config { base: "./" }
 
 table Screen | label: Str {
   practice   | "Practice"
