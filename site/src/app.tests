@@ -5,6 +5,7 @@ with test_tabs
 test "the first screen sets the sample's advice against its golfer's hunch" {
   tab = open_tab("/")
   expect tab.texts(css("h1")) == ["You blame your putting. Practice your approach shots."]
+  expect tab.has_text(css(".confidence"), "It holds up")
   tab.type("What do you blame?", "Approach")
   expect tab.texts(css("h1")) == ["You're right. Practice your approach shots."]
 }

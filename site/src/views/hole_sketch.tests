@@ -22,3 +22,10 @@ test "only a finished hole's line reaches the cup" with test_tabs {
   tab.click("Hole 2")
   expect tab.count(css(".flight[d$='150.0 100.0']")) == 0 and tab.count(css(".flight")) == 1
 }
+
+test "only the shots that lost strokes are dashed" with test_tabs {
+  // These shots gain −0.31, −0.05 and +0.07, as round_screen.tests works out.
+  tab = open_diary([golf.round_of(["140t 15s+1 2g in"])], "/?screen=rounds&round=round-1")
+  expect tab.count(css(".flight.loss")) == 2
+  expect tab.count(css(".flight.gain[d$='150.0 100.0']")) == 1
+}

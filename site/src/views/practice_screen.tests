@@ -43,6 +43,7 @@ test "her hunch is answered and remembered, and the sample's isn't taken for her
   tab.reload()
   expect tab.texts(css("h1")) == ["You blame your approach shots. Practice your putting."]
   expect tab.has_text(css(".lead"), "The same gain in your approach shots would save 1.2.")
+  expect tab.texts(css(".name:has(.badge) h3")) == ["Approach"]
 }
 
 test "the costliest situation opens on the map" {

@@ -23,6 +23,7 @@ test "a golfer who stops three-putting sees it in the words, the figures and the
   heights = [1, 2, 3, 4].map(
     nth => tab.attribute(css("article:last-child circle:nth-of-type({nth})"), "cy") else ""
   )
+  expect tab.attribute(css("article:last-child circle:first-of-type"), "cx") == "64"
   expect heights.join(" ") == "131 131 23 23"
   expect tab.attribute(css("article:last-child .earlier"), "d") == "M32 131H168"
   expect tab.attribute(css("article:last-child .recent"), "d") == "M176 23H312"

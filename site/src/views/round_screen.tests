@@ -126,3 +126,12 @@ test "picking up never finishes a hole, whatever is left in the field" {
   tab.double_click("I picked up")
   expect marks(tab) == "✕"
 }
+
+test "the card rings a birdie, and boxes a bogey once and anything worse twice" {
+  lines = ["140t 2g in", "140t 9g 2g in", "140t+1 9g 2g in", "140t+2 9g 2g in", "140t x"]
+  tab = open_diary([golf.round_of(lines)], "/?screen=rounds&round=round-1")
+  shapes = [1, 2, 3, 4, 5].map(
+    hole => tab.attribute(css("[aria-label='Hole {hole}'] .mark"), "data-shape") else ""
+  )
+  expect shapes.join(" ") == "ring none box boxes none"
+}

@@ -22,7 +22,7 @@ test "a situation lists and draws where its shots ended, without the one that sh
   expect tab.texts(css(".place")) == ["Green, 1–3 ft", "Sand, 1–20 yd 1 penalty"]
   expect tab.texts(css(".share")) == ["2 of 3", "1 of 3"]
   expect tab.texts(css(".left")) == ["1.05", "3.00"]
-  expect tab.count(css(".route")) == 2
+  expect tab.count(css(".route")) == 2 and tab.count(css(".reached")) == 2
   expect tab.attribute(css(".route[d^='M396.0 419.0'][d$='302.0 92.0']"), "stroke-width") == "15.7"
   expect tab.attribute(css(".route[d$='324.0 278.0']"), "stroke-width") == "8.3"
 }
