@@ -68,20 +68,31 @@ fn Game.round_under(self, forecast: Forecast) -> F64 {
 // Her expected score for 18 holes like those that she has played.
 pub fn Game.usual_round(self) -> F64 { @round_under(@forecast) }
 
-// The strokes saved in 18 holes by improving all of these parts at once.
+// The strokes saved in 18 holes by improving all of these parts at once. A gain in one situation
+// can change which misses are worth mending in another, so it repeats until nothing more is saved.
 pub fn Game.saving(self, areas: [Area], mended: Percent) -> Strokes {
-  improved = @chain.forecast_if(step => if areas.has(area_of(step.from)) {
-    @scale(step, mended)
-  } else {
-    1.0
-  })
+  var best = copy @forecast
+  loop {
+    splits = split_shots(@chain, best)
+    next = @chain.forecast_if(step => {
+      if areas.has(area_of(step.from)) {
+        scale(step, splits[step.from.index()], mended)
+      } else {
+        1.0
+      }
+    })
 
-  rounded(@usual_round() - @round_under(improved))
+    if @round_under(next) > @round_under(best) - negligible { break }
+    best = next
+  }
+
+  rounded(@usual_round() - @round_under(best))
 }
 
+const negligible = 1e-9
+
 // The good shots take on exactly the weight that the misses give up.
-fn Game.scale(self, step: Step, mended: Percent) -> F64 {
-  split = @splits[step.from.index()]
+fn scale(step: Step, split: Split, mended: Percent) -> F64 {
   if split.cost_of_misses() == 0.0 { return 1.0 }
 
   share = F64(mended) / 100.0

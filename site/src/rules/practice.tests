@@ -47,3 +47,8 @@ test "advice is consistent only if there are enough holes, and both piles of rou
   expect confidence(List.filled(6, wild), :approach, 20) == :consistent
   expect confidence([wild, shaky, wild, shaky, wild, shaky], :approach, 20) == :mixed
 }
+
+test "practicing everything saves no less than one part, when a gain makes a miss the better shot" {
+  game = Game([round_of(["15s 30g 180w 30g x", "30g+1 30g x", "380t 180w 380t in"])])
+  for area in Area.all { expect game.saving([area], 20) <= game.saving(Area.all, 20) }
+}
