@@ -1,0 +1,99 @@
+// Every screen has to agree with the scores that she can check for herself.
+import test_tabs { BrowserTab, css }
+import ./helpers { log, marks, open_diary }
+import ./rules/gains { Strokes, total }
+import ./rules/helpers as golf
+
+with test_tabs
+
+// These nine holes come to 53.
+const card: List<Str> = [
+  "335t 190r 90r 25s 30g 6g 2g in",
+  "142t 40r 12r 18g 4g in",
+  "440t 290f 160f 60r 10f 8g 2g in",
+  "310t 210w 140f 15s 45g 5g in",
+  "362t+1 240r 120r 30f 9g 1g in",
+  "118t 18s 8r 3g in",
+  "295t 150f 70f 22g 3g in",
+  "470t 340r 230f 110s 35r 14g 2g in",
+  "348t 180f 45r 12g 2g in",
+]
+
+// The figure that each of these elements ends with.
+fn figures(tab: BrowserTab, selector: Str) -> List<Strokes> {
+  tab.texts(css(selector)).map(text => {
+    word = (text.cut_last(' ').1 else text).replace("−", "-").replace("+", "")
+    Strokes.read(word) else panic("“{text}” doesn't end with a figure")
+  })
+}
+
+fn usual_18(tab: BrowserTab) -> Text { tab.texts(css(".stats dd"))[0] }
+
+test "one round is her usual game, on the first screen and hole by hole" {
+  tab = open_diary([golf.round_of(card)])
+  expect usual_18(tab) == "106.0"
+
+  tab.visit("/?screen=rounds&round=round-1")
+  expect figures(tab, ".round-gain")[0].abs() <= 0.09
+  var usually_taken = List<Strokes>()
+  for hole in 1..=9 {
+    tab.click("Hole {hole}")
+    usually_taken.push(figures(tab, ".ledger dd")[0])
+  }
+
+  expect 52.91 <= total(usually_taken) <= 53.09
+}
+
+test "six rounds that are alike are each her usual game, and practice would better it" {
+  set_time_limit(120s)
+  tab = open_diary(List.filled_by(6, index => golf.round_of(card, day: index + 1)))
+  expect usual_18(tab) == "106.0" and figures(tab, ".stats dd")[1] < 106.00
+  for day in 1..=6 {
+    tab.visit("/?screen=rounds&round=round-{day}")
+    expect figures(tab, ".round-gain")[0].abs() <= 0.09
+  }
+
+  // Progress scales each part's recent gain to 18 holes, which is twice the card.
+  tab.visit("/?screen=progress")
+  gains = figures(tab, ".change")
+  expect gains.size == 6 and total(gains).abs() <= 0.18
+}
+
+test "a good player's four holes are scaled to 18" {
+  lines = ["335t 90f 9g in", "142t 15g 2g in", "440t 190f 25g 3g in", "310t 60r 5g in"]
+  expect usual_18(open_diary([golf.round_of(lines)])) == "58.5"
+}
+
+test "a hole in one is all that's known of her game, and yet nothing takes under one stroke" {
+  tab = open_diary([golf.round_of(["140t in"])])
+  expect usual_18(tab) == "18.0"
+  tab.visit("/?screen=rounds&round=round-1")
+  expect tab.texts(css(".ledger dd")) == ["1.00", "1", "0.00"]
+
+  tab.click("Hole 2")
+  log(tab, "380t 140r 12g x")
+  tab.click("Situations")
+  on_map = figures(tab, ".map button")
+  expect on_map.size == 4 and on_map.all(strokes => strokes >= 1.00)
+}
+
+test "one hole that isn't finished has no score, and leaves her usual 18 near her average" {
+  (line, mark) = each(("335t 190r 90r x", "✕"), ("335t 190r 90r", "…"))
+  tab = open_diary([golf.round_of(card), golf.round_of([line], day: 2)])
+  expect 104.00 <= figures(tab, ".stats dd")[0] <= 110.00
+  expect tab.texts(css(".stats dd"))[3] == "54"  // The card's 52 shots, and two of these three.
+  tab.visit("/?screen=rounds&round=round-2")
+  expect marks(tab) == mark and tab.count(css(".ledger")) == 0
+}
+
+test "until a hole is finished, her usual 18 holes rests on the starting guesses" {
+  expect usual_18(open_diary([golf.round_of(["335t 190r 90r x"])])) == "92.3"
+}
+
+test "her average is rounded to the nearest tenth, however close it is to the next" {
+  // 59 strokes on 11 holes make 96.545 on 18, and 41 on 8 make exactly 92.25.
+  (fives, sixes, expected) = each((7, 4, "96.5"), (7, 1, "92.3"))
+  (five, six) = ("380t 140f 15g 5g 2g in", "380t+1 140f 15g 5g 2g in")
+  lines = List.filled(fives, five[..]) + List.filled(sixes, six[..])
+  expect usual_18(open_diary([golf.round_of(lines)])) == expected
+}
