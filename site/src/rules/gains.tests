@@ -33,3 +33,14 @@ test "the parts of the game share out exactly the holes' gains" (holes: List<Any
     expect by_area.sorted() == by_hole.sorted()
   }
 }
+
+test "what she usually takes on finished holes adds up to what she took" (holes: List<AnyHole>) {
+  rounds = rounds_of(holes.map(hole => AnyHole { ..hole, is_abandoned: false }))
+  yardstick = Yardstick(learn(rounds).forecast())
+  ledgers = rounds.flat_map(round => round.holes.filter_map(hole => yardstick.ledger(hole.play)))
+  expect ledgers.size == holes.size
+
+  // Rounding moves each hole's figure by half a hundredth at most.
+  excess = ledgers.sum(ledger => ledger.expected.units - 100 * ledger.score)
+  expect 2 * excess.abs() <= holes.size
+}

@@ -36,6 +36,17 @@ pub type Game {
 }
 
 pub fn Game.new(rounds: [Round]) -> Game {
+  // If she has finished every hole that has a shot, her usual round is what she really averages.
+  spec holes = rounds.sum(round => round.holes.count(hole => not hole.play.shots.is_empty()))
+  spec strokes = rounds.sum(round => round.holes.sum(hole => hole.play.strokes()))
+  spec is_all_finished = every round in rounds {
+    every hole in round.holes { hole.play.shots.is_empty() or hole.play.ending == :holed }
+  }
+
+  claim if is_all_finished and holes > 0 {
+    result.usual_round().units == 100 * 18 * strokes / holes
+  }
+
   learned = chain.learn(rounds)
   forecast = learned.forecast()
   starts =
@@ -66,7 +77,7 @@ fn Game.round_under(self, forecast: Forecast) -> F64 {
 }
 
 // Her expected score for 18 holes like those that she has played.
-pub fn Game.usual_round(self) -> F64 { @round_under(@forecast) }
+pub fn Game.usual_round(self) -> Strokes { rounded(@round_under(@forecast)) }
 
 // The strokes saved in 18 holes by improving all of these parts at once. A gain in one situation
 // can change which misses are worth mending in another, so it repeats until nothing more is saved.
@@ -86,7 +97,7 @@ pub fn Game.saving(self, areas: [Area], mended: Percent) -> Strokes {
     best = next
   }
 
-  rounded(@usual_round() - @round_under(best))
+  rounded(@round_under(@forecast) - @round_under(best))
 }
 
 const negligible = 1e-9

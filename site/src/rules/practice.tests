@@ -16,7 +16,7 @@ test "a saving is the misses that are mended, times what each one costs" {
   expect savings(game, 20) == [(Area.approach, 1.80), (Area.putting, 0.90)]
   expect savings(game, 50) == [(Area.approach, 4.50), (Area.putting, 2.25)]
   expect game.saving(Area.all, 20) == 2.70
-  expect rounded(game.usual_round()) == 67.50
+  expect game.usual_round() == 67.50
 }
 
 test "an opportunity counts its shots and misses, and names the costliest situation" {

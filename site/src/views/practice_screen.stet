@@ -2,7 +2,7 @@
 import ../analysis
 import ../diary
 import ../rules/area { Area, describe_miss }
-import ../rules/gains { Strokes, rounded }
+import ../rules/gains { Strokes }
 import ../rules/practice { Opportunity }
 import ./method { Method }
 import ./verdict { Verdict }
@@ -50,7 +50,7 @@ view Ranking() {
 }
 
 view Totals() {
-  live usual = rounded(analysis.game.usual_round())
+  live usual = analysis.game.usual_round()
   live improved = @usual - analysis.game.saving(Area.all, analysis.mended)
 
   <dl class="stats">
