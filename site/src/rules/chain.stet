@@ -7,7 +7,7 @@ import ./linear { Equation }
 import ./round { Round }
 import ./shot { Surface }
 import ./situation { Situation, all_situations, situation_count }
-import ./step { Outcome, Step, steps_in }
+import ./step { Outcome, Step, steps_of }
 
 // A guess counts as this many shots in each situation. It keeps one lucky shot from being taken as
 // usual, and gives an answer for a situation that she has never got out of.
@@ -29,16 +29,47 @@ table extra_strokes(surface: Surface) -> F64 {
   else   => 0.0
 }
 
-// How many times she has made each step.
-pub type Chain { pub readonly counts: Map<Step, Int> }
+pub type Chain {
+  pub readonly counts: Map<Step, Int>,  // How many times she has made each step.
+  guess_scale: F64,                     // It multiplies each guess's strokes after the first.
+}
 
 pub fn learn(rounds: [Round]) -> Chain {
-  var counts = Map<Step, Int>()
+  var counts = Map<Step, Int>(), finished = Finished {}
   for round in rounds {
-    for step in steps_in(round) { counts.get_or_insert(step, 0) += 1 }
+    for hole in round.holes {
+      steps = steps_of(hole.play)
+      for step in steps { counts.get_or_insert(step, 0) += 1 }
+      if hole.play.score() is some(score) { finished.add(steps, score) }
+    }
   }
 
-  Chain { counts }
+  Chain { counts, guess_scale: finished.guess_scale() }
+}
+
+// The holes that have a score.
+type Finished { counts: Map<Step, Int> = Map(), starts: List<Situation> = [], strokes: Int = 0 }
+
+fn Finished.add(edit self, steps: [Step], score: Int) {
+  for step in steps { @counts.get_or_insert(step, 0) += 1 }
+  @starts.push(steps[0].from)
+  @strokes += score
+}
+
+// The guesses would pull her figures toward someone else's game, so they're scaled until these
+// holes, taken alone, are forecast to need just the strokes that she took. That forecast rises in a
+// straight line with the scale, so two points give the answer. At 0 every guess is one stroke, and
+// she can't have done better than that, so the answer is never negative.
+fn Finished.guess_scale(self) -> F64 {
+  if @starts.is_empty() { return 1.0 }
+
+  (least, unscaled) = (@strokes_needed(0.0), @strokes_needed(1.0))
+  (F64(@strokes) - least) / (unscaled - least)
+}
+
+fn Finished.strokes_needed(self, guess_scale: F64) -> F64 {
+  forecast = Chain { counts: @counts, guess_scale }.forecast()
+  @starts.sum(start => forecast.from(start))
 }
 
 pub fn Chain.shots_from(self, situation: Situation) -> Int {
@@ -86,7 +117,7 @@ pub fn Chain.forecast(self) -> Forecast { @forecast_if(_ => 1.0) }
 
 // The forecast if each step happened `scale` times as often as it has.
 pub fn Chain.forecast_if(self, scale: fn(Step) -> F64) -> Forecast {
-  var equations = all_situations.map(guess_equation)
+  var equations = all_situations.map(situation => @guess_equation(situation))
   for step, count in @counts {
     weight = F64(count) * scale(step)
     edit equation = equations[step.from.index()]
@@ -98,8 +129,9 @@ pub fn Chain.forecast_if(self, scale: fn(Step) -> F64) -> Forecast {
   Forecast { strokes: linear.solve(equations) }
 }
 
-fn guess_equation(situation: Situation) -> Equation {
+fn Chain.guess_equation(self, situation: Situation) -> Equation {
+  guess = 1.0 + @guess_scale * (starting_guess(situation) - 1.0)
   var coefficients = List.filled(situation_count, 0.0)
   coefficients[situation.index()] = guess_weight
-  Equation { coefficients, total: guess_weight * starting_guess(situation) }
+  Equation { coefficients, total: guess_weight * guess }
 }

@@ -1,4 +1,5 @@
 import ./helpers { AnyHole, is_near, place, round_of, rounds_of }
+import ./hole { Hole }
 import ./situation { situation_of }
 
 test "with no shots, every situation has its starting guess" {
@@ -9,11 +10,25 @@ test "with no shots, every situation has its starting guess" {
 test "strokes are learned through the situations that follow" {
   forecast = learn([round_of(["15g 2g in", "15g+1 2g in"])]).forecast()
 
-  // Two putts went in, beside a guess of 1.1 that counts twice: (2 + 2.2) / 4.
-  expect is_near(forecast.from(place("2g")), 1.05)
+  // A scale of 10/7 makes the guesses of 1.1 and 2 into 8/7 and 17/7, and each counts twice.
+  // Two putts went in, so from 2 feet it's (2 + 16/7) / 4.
+  expect is_near(forecast.from(place("2g")), 15.0 / 14.0)
 
-  // Three strokes led to two of those tap-ins, beside a guess of 2: (3 + 2.1 + 4) / 4.
-  expect is_near(forecast.from(place("15g")), 2.275)
+  // Three strokes led to two of those tap-ins, so it's (3 + 15/7 + 34/7) / 4, which is her average.
+  expect is_near(forecast.from(place("15g")), 2.5)
+
+  // Where she has never been, there's only the guess, which was 3.
+  expect is_near(forecast.from(place("10s")), 1.0 + 2.0 * 10.0 / 7.0)
+}
+
+test "one lucky or unlucky shot among many isn't taken as usual" {
+  usual = List.filled(17, "380t 140f 15g 2g in"[..])
+  from_sand = learn([round_of(usual + [each("380t 140s in", "380t 140s+4 15g 2g in")])])
+    .forecast()
+    .from(place("140s"))
+
+  // She took 1 or 7 from there, and takes 3 from the fairway.
+  expect 2.0 < from_sand < 5.0
 }
 
 test "a bunker that she never got out of costs more than the guess, and isn't taken as holed" {
@@ -39,12 +54,13 @@ test "leads are merged across penalties, and the most common comes first" {
 
 // Averages over the logged shots again and again until the figures settle. It uses neither steps
 // nor equations.
-fn slow_forecast(rounds: [Round]) -> List<F64> {
-  var strokes = all_situations.map(starting_guess)
+fn slow_strokes(holes: [Hole], scale: F64) -> List<F64> {
+  guesses = all_situations.map(situation => 1.0 + scale * (starting_guess(situation) - 1.0))
+  var strokes = guesses
   loop {
-    var totals = all_situations.map(situation => 2.0 * starting_guess(situation))
+    var totals = guesses.map(guess => 2.0 * guess)
     var weights = List.filled(situation_count, 2.0)
-    for hole in rounds.flat_map(round => round.holes.map(it => it.play)) {
+    for hole in holes {
       for position, shot in hole.shots {
         next = hole.shots.get(position + 1)
         if next is none and hole.ending != :holed { continue }
@@ -61,6 +77,24 @@ fn slow_forecast(rounds: [Round]) -> List<F64> {
 
     strokes = settled
   }
+}
+
+// Searches by halves for the scale at which her finished holes need the strokes that she took.
+fn slow_forecast(rounds: [Round]) -> List<F64> {
+  holes = rounds.flat_map(round => round.holes.map(it => it.play))
+  finished = holes.filter(hole => hole.ending == :holed)
+  if finished.is_empty() { return slow_strokes(holes, 1.0) }
+
+  taken = finished.sum(hole => hole.shots.sum(shot => 1 + shot.penalties))
+  var low = 0.0, high = 128.0  // A generated hole takes 8 strokes at most, and so needs 70 at most.
+  while high - low > 1e-8 {
+    middle = (low + high) / 2.0
+    strokes = slow_strokes(finished, middle)
+    needed = finished.sum(hole => strokes[situation_of(hole.shots[0]).index()])
+    if needed < F64(taken) { low = middle } else { high = middle }
+  }
+
+  slow_strokes(holes, low)
 }
 
 test "the forecast matches a slow model, and is never under one stroke" (holes: List<AnyHole>) {

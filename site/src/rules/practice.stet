@@ -33,25 +33,55 @@ pub type Game {
   pub readonly forecast: Forecast,
   starts: List<Situation>,  // Where each hole that she played began.
   splits: List<Split>,      // One for each situation.
+  average: Strokes?,
 }
 
 pub fn Game.new(rounds: [Round]) -> Game {
   // If she has finished every hole that has a shot, her usual round is what she really averages.
-  spec holes = rounds.sum(round => round.holes.count(hole => not hole.play.shots.is_empty()))
-  spec strokes = rounds.sum(round => round.holes.sum(hole => hole.play.strokes()))
-  spec is_all_finished = every round in rounds {
-    every hole in round.holes { hole.play.shots.is_empty() or hole.play.ending == :holed }
-  }
-
-  claim if is_all_finished and holes > 0 {
-    result.usual_round().units == 100 * 18 * strokes / holes
+  claim if is_all_finished(rounds) and holes_in(rounds) > 0 {
+    result.usual_round().units == 100 * 18 * strokes_in(rounds) / holes_in(rounds)
   }
 
   learned = chain.learn(rounds)
   forecast = learned.forecast()
   starts =
     rounds.flat_map(round => round.holes.filter_map(hole => steps_of(hole.play).first()?.from))
-  Game { splits: split_shots(learned, forecast), chain: learned, forecast, starts }
+  splits = split_shots(learned, forecast)
+  Game { chain: learned, forecast, starts, splits, average: true_average(rounds) }
+}
+
+// Her strokes for 18 holes, which nobody knows if a hole with a shot is unfinished. It's cut to
+// hundredths, since rounding here and again to a tenth would turn 96.545 into 96.6.
+fn true_average(rounds: [Round]) -> Strokes? {
+  claim (result is not none) == (is_all_finished(rounds) and holes_in(rounds) > 0)
+  claim if result is some(average) {
+    average.units == 100 * 18 * strokes_in(rounds) / holes_in(rounds)
+  }
+
+  var strokes = 0, holes = 0
+  for round in rounds {
+    for hole in round.holes {
+      if hole.play.shots.is_empty() { continue }
+      strokes += try hole.play.score()
+      holes += 1
+    }
+  }
+
+  if holes == 0 { none } else { Strokes.units(1800 * strokes / holes) }
+}
+
+spec fn is_all_finished(rounds: [Round]) -> Bool {
+  every round in rounds {
+    every hole in round.holes { hole.play.shots.is_empty() or hole.play.ending == :holed }
+  }
+}
+
+spec fn holes_in(rounds: [Round]) -> Int {
+  rounds.sum(round => round.holes.count(hole => not hole.play.shots.is_empty()))
+}
+
+spec fn strokes_in(rounds: [Round]) -> Int {
+  rounds.sum(round => round.holes.sum(hole => hole.play.strokes()))
 }
 
 fn split_shots(learned: Chain, forecast: Forecast) -> List<Split> {
@@ -76,8 +106,9 @@ fn Game.round_under(self, forecast: Forecast) -> F64 {
   @per_round(@starts.sum(start => forecast.from(start)))
 }
 
-// Her expected score for 18 holes like those that she has played.
-pub fn Game.usual_round(self) -> Strokes { rounded(@round_under(@forecast)) }
+// Her expected score for 18 holes like those that she has played. Where her average is known, the
+// forecast comes to the same, but only the average is exact.
+pub fn Game.usual_round(self) -> Strokes { @average else rounded(@round_under(@forecast)) }
 
 // The strokes saved in 18 holes by improving all of these parts at once. A gain in one situation
 // can change which misses are worth mending in another, so it repeats until nothing more is saved.

@@ -52,3 +52,19 @@ test "practicing everything saves no less than one part, when a gain makes a mis
   game = Game([round_of(["15s 30g 180w 30g x", "30g+1 30g x", "380t 180w 380t in"])])
   for area in Area.all { expect game.saving([area], 20) <= game.saving(Area.all, 20) }
 }
+
+test "an unfinished hole counts as what she usually needs from its tee, and not as its strokes" {
+  // Her two scores set a scale of 5/6, which makes the guesses 4.417 and 3.125. The other hole has
+  // two strokes, but needs (1 + 3.125 + 2 × 4.417) / 3, or 4.319. With the 2s, that's 49.92 on 18.
+  rounds = [round_of(["30g+1 in", "30g+1 in"]), round_of([each("380t 140f x", "380t 140f")])]
+  expect Game(rounds).usual_round() == 49.92
+}
+
+test "no figure depends on the last shot of an unfinished hole, or on picking up" (
+  holes: List<AnyHole>,
+) {
+  picked_up = Game(rounds_of(holes) + [round_of(["380t 140f+4 x"])])
+  left_open = Game(rounds_of(holes) + [round_of(["380t 140f"])])
+  expect picked_up.usual_round() == left_open.usual_round() >= 18.00
+  expect picked_up.forecast == left_open.forecast
+}

@@ -24,8 +24,8 @@ test "only a finished hole's line reaches the cup" with test_tabs {
 }
 
 test "only the shots that lost strokes are dashed" with test_tabs {
-  // These shots gain −0.31, −0.05 and +0.07, as round_screen.tests works out.
+  // These shots gain −0.21, +0.13 and +0.08, as round_screen.tests works out.
   tab = open_diary([golf.round_of(["140t 15s+1 2g in"])], "/?screen=rounds&round=round-1")
-  expect tab.count(css(".flight.loss")) == 2
+  expect tab.count(css(".flight.loss")) == 1 and tab.count(css(".flight.gain")) == 2
   expect tab.count(css(".flight.gain[d$='150.0 100.0']")) == 1
 }

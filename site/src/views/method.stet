@@ -9,7 +9,8 @@ pub view Method() {
         <h3>"It learns your game"</h3>
         <p class="muted">
           "Each shot ends where the next begins. From those links, the page works out the strokes that you usually need from every situation. "
-          "A starting guess counts as {guess_weight.to_fixed(0)} shots in each, until your own outweigh it."
+          "A starting guess counts as {guess_weight.to_fixed(0)} shots in each, until your own outweigh it. "
+          "Once you've finished a hole, the guesses are scaled to fit your scores."
         </p>
       </div>
       <div class="stack">
@@ -22,7 +23,8 @@ pub view Method() {
       <div class="stack">
         <h3>"It doesn't invent scores"</h3>
         <p class="muted">
-          "A hole that you picked up on has no score. Its last shot is left out, since nobody knows where that ended, and the shots before it still count."
+          "A hole that you picked up on has no score. Its last shot is left out, since nobody knows where that ended, and the shots before it still count. "
+          "Your usual 18 holes is then an estimate, where otherwise it's your exact average."
         </p>
       </div>
     </div>

@@ -15,18 +15,19 @@ test "a golfer who stops three-putting sees it in the words, the figures and the
   expect tab.texts(css(".badge")).join(", ")
     == "Too few shots, Too few shots, No clear change, Too few shots, Too few shots, Improving"
 
-  // From 2 feet she needs 38.2 / 38, from 5 feet (18 × 2.005 + 3) / 20, and from 15 feet
-  // (36 + 18 × 2.960 + 4) / 38, or 2.45. So three putts lose 0.55 a hole, and two gain 0.45.
-  expect tab.texts(css(".change"))[5] == "+18.00 a round, from −9.90 to +8.10"
+  // The guesses' scale is 1.191. From 2 feet she needs 38.238 / 38, from 5 feet
+  // (18 × 2.006 + 3.191) / 20, and from 15 feet (36 + 18 × 2.971 + 4.382) / 38, or 2.47. So three
+  // putts lose 0.53 a hole, and two gain 0.47.
+  expect tab.texts(css(".change"))[5] == "+18.00 a round, from −9.54 to +8.46"
 
   // The chart's limit is 10 strokes, so each is 6 units, up from a zero at 72.
   heights = [1, 2, 3, 4].map(
     nth => tab.attribute(css("article:last-child circle:nth-of-type({nth})"), "cy") else ""
   )
   expect tab.attribute(css("article:last-child circle:first-of-type"), "cx") == "64"
-  expect heights.join(" ") == "131 131 23 23"
-  expect tab.attribute(css("article:last-child .earlier"), "d") == "M32 131H168"
-  expect tab.attribute(css("article:last-child .recent"), "d") == "M176 23H312"
+  expect heights.join(" ") == "129 129 21 21"
+  expect tab.attribute(css("article:last-child .earlier"), "d") == "M32 129H168"
+  expect tab.attribute(css("article:last-child .recent"), "d") == "M176 21H312"
 }
 
 test "with too few rounds, it says how many are needed" {

@@ -21,12 +21,22 @@ test "a hole is logged shot by shot, and its figures add up" {
   expect marks(tab) == "…"
   tab.click("It went in")
 
-  // Each situation has one shot and a guess that counts twice. From 2 feet that's (1 + 2.2) / 3,
-  // or 1.07. From the sand it's (2 + 1.067 + 6) / 3, or 3.02, and from the tee (4.022 + 7.1) / 3.
-  expect tab.texts(css(".gained")) == ["−0.31", "−0.05", "+0.07"]
-  expect tab.texts(css(".ledger dd")) == ["3.71", "4", "−0.29"]
+  // Each situation has one shot and a guess that counts twice, and a scale of 1.136 makes those
+  // 1.114, 3.272 and 3.897. From 2 feet that's (1 + 2.227) / 3, or 1.08. From the sand it's
+  // (2 + 1.076 + 6.544) / 3, or 3.21, and from the tee (1 + 3.207 + 7.793) / 3, which is her 4.
+  expect tab.texts(css(".gained")) == ["−0.21", "+0.13", "+0.08"]
+  expect tab.texts(css(".ledger dd")) == ["4.00", "4", "0.00"]
   expect tab.is_visible("3 shots + 1 penalty")
   expect marks(tab) == "4"
+}
+
+test "a hole is set against what she usually takes on holes like it" {
+  round = golf.round_of(["140t 2g in", "140t 2g in", "140t+1 15s 2g 2g in"])
+  tab = open_diary([round], "/?screen=rounds&round=round-1")
+  expect tab.texts(css(".ledger dd")) == ["3.00", "2", "+1.00"]
+  expect tab.texts(css(".round-gain")) == ["0.00"]
+  tab.click("Hole 3")
+  expect tab.texts(css(".ledger dd")) == ["3.00", "5", "−2.00"]
 }
 
 test "a whole round can be typed without the mouse, and outlasts a reload" {
