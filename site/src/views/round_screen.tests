@@ -1,3 +1,4 @@
+import random
 import test_tabs { BrowserTab, css, open_tab, wait }
 import ../helpers { log, marks, open_diary, start_round }
 import ../rules/helpers as golf
@@ -163,6 +164,42 @@ test "on a phone, the controls are in full view after each shot" {
   for distance in ["380", "200", "90", "20", "6", "2"] {
     tab.type("Distance to the hole", distance)
     tab.click("Add shot")
+    expect hidden_controls(tab) == []
+  }
+}
+
+type Entry = tapped | entered | three_at_once | from_sand | mistyped | on_next_hole
+
+test "on any phone, whatever she enters leaves the controls in full view" {
+  set_time_limit(120s)
+  tab = open_tab("/")
+  (width, height) = each((390, 740), (320, 568), (740, 390))
+  tab.resize(width, height)
+  start_round(tab, "Heath")
+
+  // A run in Chromium is slow, so each phone gets one long run with every kind of entry in it.
+  var entries = Entry.all.flat_map(entry => List.filled(4, entry)), rng = random.new(width)
+  rng.shuffle(edit entries)
+  for entry in entries {
+    match entry {
+      :tapped => {
+        tab.type("Distance to the hole", "200")
+        tab.click("Add shot")
+      }
+      :entered => log(tab, "90")
+      :three_at_once => log(tab, "380t 140r+1 12g")
+      :from_sand => {
+        tab.click("Sand")
+        log(tab, "15")
+      }
+      :mistyped => log(tab, "14q")
+      :on_next_hole => {
+        log(tab, "2g in")
+        tab.press("enter")
+        log(tab, "380")
+      }
+    }
+
     expect hidden_controls(tab) == []
   }
 }
