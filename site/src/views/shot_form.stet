@@ -13,6 +13,8 @@ pub view ShotForm(id: HoleId, hole: Hole, known_length: Distance?) {
   live offered = if hole.shots.is_empty() and @surface == :tee { known_length } else { none }
 
   fn log(words: Text) {
+    // A new shot or a message pushes the controls down. This acts once that has been drawn.
+    Window.scroll_into_view("shot-form")
     diary.log_line(id, words, @surface) catch mistake {
       @problem = explain(mistake)
       return
@@ -28,7 +30,7 @@ pub view ShotForm(id: HoleId, hole: Hole, known_length: Distance?) {
   // A distance that she has typed, but not added, is the hole's last shot.
   fn end(word: Str) { log("{@line} {word}") }
 
-  <form class="shot-form" on.submit={add()}>
+  <form id="shot-form" class="shot-form" on.submit={add()}>
     <h3>"Where did shot {hole.shots.size + 1} start?"</h3>
     <SurfaceButtons
       selected={@surface}
