@@ -24,7 +24,7 @@ pub view Method() {
         <h3>"It doesn't invent scores"</h3>
         <p class="muted">
           "A hole that you picked up on has no score. Its last shot is left out, since nobody knows where that ended, and the shots before it still count. "
-          "Your usual 18 holes is then an estimate, where otherwise it's your exact average."
+          "Your usual 18 holes is your true average if you've finished every hole that you started, and an estimate if you haven't."
         </p>
       </div>
     </div>
