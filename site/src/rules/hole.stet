@@ -7,6 +7,10 @@ pub type Ending = open | holed | abandoned
 pub type Hole { pub readonly shots: List<Shot> = [], pub readonly ending: Ending = :open }
   // The ball can't be in the cup before it has been hit.
   claim if @ending == :holed { @shots.size > 0 }
+  // Nothing finishes a hole that she abandoned, even a method that's added later.
+  claim every method {
+    if old @ending == :abandoned { @ending != :holed }
+  }
 
 pub Hole is Json
 
@@ -14,7 +18,11 @@ pub fn Hole.new() -> Hole { Hole {} }
 
 pub fn Hole.is_finished(self) -> Bool { @ending == :holed }
 
-pub fn Hole.is_started(self) -> Bool { @ending != :open or not @shots.is_empty() }
+pub fn Hole.is_started(self) -> Bool {
+  claim result == (self != Hole {})
+
+  @ending != :open or not @shots.is_empty()
+}
 
 // The strokes that are logged so far, which aren't a score until the ball is holed.
 pub fn Hole.strokes(self) -> Int {
@@ -55,6 +63,11 @@ pub fn Hole.apply(edit self, change: Change) -> Bool {
   claim if change is :add(shot) and old @ending == :open { @shots == old @shots + [shot] }
   claim if change is :hole_out | :abandon | :reopen { @shots == old @shots }
 
+  // Every change that makes sense is made, and it leaves the other shots as they were.
+  claim result == makes_sense(change, old self)
+  claim if result { @shots == shots_after(change, old @shots) }
+  claim if result { @ending == ending_after(change, old self) }
+
   match change {
     :add(shot) if @ending == :open => @shots.push(shot)
     :correct(position, shot) if 0 <= position < @shots.size => @shots[position] = shot
@@ -71,4 +84,34 @@ pub fn Hole.apply(edit self, change: Change) -> Bool {
   }
 
   true
+}
+
+spec fn makes_sense(change: Change, hole: Hole) -> Bool {
+  match change {
+    :add(_) | :abandon => hole.ending == :open
+    :hole_out => hole.ending == :open and hole.shots.size > 0
+    :reopen => hole.ending != :open
+    :correct(position, _) | :insert(position, _) | :remove(position) =>
+      0 <= position < hole.shots.size
+  }
+}
+
+spec fn shots_after(change: Change, shots: [Shot]) -> [Shot] {
+  match change {
+    :add(shot) => shots + [shot]
+    :correct(at, shot) if 0 <= at < shots.size => shots[..at] + [shot] + shots[at + 1..]
+    :insert(at, shot) if 0 <= at < shots.size => shots[..at] + [shot] + shots[at..]
+    :remove(at) if 0 <= at < shots.size => shots[..at] + shots[at + 1..]
+    else => shots
+  }
+}
+
+spec fn ending_after(change: Change, hole: Hole) -> Ending {
+  match change {
+    :hole_out => :holed
+    :abandon => :abandoned
+    :reopen => :open
+    :remove(at) if hole.ending == :holed and at + 1 == hole.shots.size => :open
+    else => hole.ending
+  }
 }
