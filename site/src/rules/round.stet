@@ -1,7 +1,7 @@
 // A round of nine or eighteen holes, and its totals.
 import json { Json }
 import time { Date }
-import ./hole { Hole }
+import ./hole { Ending, Hole }
 
 pub type Par = Int where 3 <= it <= 6
 
@@ -19,34 +19,74 @@ pub table Length | holes: Size {
 }
 
 pub fn blank_round(id: Str, course: Str, date: Date, length: Length) -> Round {
+  claim result.holes.size == length.holes
+  claim every hole in result.holes { not hole.play.is_started() }
+
   Round { id, course, date, holes: List.filled(length.holes, CardHole {}) }
 }
 
 // Par is only for the scorecard, so until she chooses one, the hole's length is a good enough
 // guide.
 pub fn CardHole.par(self) -> Par? {
+  claim if @chosen_par is not none { result == @chosen_par }
+  claim (result is none) == (@chosen_par is none and @play.shots.is_empty())
+
   if @chosen_par is some(par) { return par }
   first = try @play.shots.first()
   if first.distance <= 230 { 3 } else if first.distance <= 440 { 4 } else { 5 }
 }
 
 pub fn CardHole.over_par(self) -> Int? {
-  claim if not @play.is_finished() { result is none }
+  claim (result is none) == (@play.ending != :holed)
+  claim if result is some(over) { over == shots_and_penalties(self) - (@par() else 0) }
 
   (try @play.score()) - (try @par())
 }
 
-pub fn Round.count_finished(self) -> Int { @holes.count(hole => hole.play.is_finished()) }
+spec fn shots_and_penalties(hole: CardHole) -> Int {
+  hole.play.shots.size + hole.play.shots.sum(shot => shot.penalties)
+}
 
-pub fn Round.count_abandoned(self) -> Int { @holes.count(hole => hole.play.ending == :abandoned) }
+spec fn holes_that_are(ending: Ending, round: Round) -> [CardHole] {
+  round.holes.filter(hole => hole.play.ending == ending)
+}
 
-pub fn Round.count_open(self) -> Int { @holes.count(hole => hole.play.ending == :open) }
+pub fn Round.count_finished(self) -> Int {
+  claim result == holes_that_are(:holed, self).size
+
+  @holes.count(hole => hole.play.is_finished())
+}
+
+pub fn Round.count_abandoned(self) -> Int {
+  claim result == holes_that_are(:abandoned, self).size
+
+  @holes.count(hole => hole.play.ending == :abandoned)
+}
+
+pub fn Round.count_open(self) -> Int {
+  claim result == holes_that_are(:open, self).size
+
+  // Every hole is counted, and only once.
+  claim @count_finished() + @count_abandoned() + result == @holes.size
+
+  @holes.count(hole => hole.play.ending == :open)
+}
 
 // The strokes on the holes that she finished, which leaves out those on any other.
-pub fn Round.finished_strokes(self) -> Int { @holes.sum(hole => hole.play.score() else 0) }
+pub fn Round.finished_strokes(self) -> Int {
+  claim result == holes_that_are(:holed, self).sum(shots_and_penalties)
+
+  @holes.sum(hole => hole.play.score() else 0)
+}
 
 // The same holes, against their pars.
-pub fn Round.over_par(self) -> Int { @holes.sum(hole => hole.over_par() else 0) }
+pub fn Round.over_par(self) -> Int {
+  claim result
+    == holes_that_are(:holed, self).sum(shots_and_penalties)
+      - holes_that_are(:holed, self).sum(hole => hole.par() else 0)
+
+  @holes.sum(hole => hole.over_par() else 0)
+}
 
 // A round has a score only if every one of its holes was finished.
 pub fn Round.score(self) -> Int? {
@@ -60,6 +100,9 @@ pub fn Round.score(self) -> Int? {
 // The position of the first hole that's still to be logged, looking from `start` and wrapping
 // round.
 pub fn Round.next_open(self, start: Size) -> Size? {
+  claim (result is none) == every hole in @holes { hole.play.ending != :open }
+  claim if result is some(position) { @holes[position].play.ending == :open }
+
   for offset in 0..@holes.size {
     position = (start + offset) % @holes.size
     if @holes[position].play.ending == :open { return position }
@@ -71,6 +114,7 @@ pub fn Round.next_open(self, start: Size) -> Size? {
 // Oldest first. An id begins with the time at which the round was added, so it settles a tie.
 pub fn in_order(take rounds: List<Round>) -> List<Round> {
   claim is_permutation(result, old rounds)
+  claim every later in 1..result.size { result[later - 1].date <= result[later].date }
 
   rounds.sort_by(round => (round.date, round.id[..]))
   rounds
@@ -82,6 +126,12 @@ pub fn Round.resize(edit self, length: Length) -> Bool {
   claim every position, hole in old @holes {
     if hole.play.is_started() { @holes.get(position) == hole }
   }
+
+  // It's refused only for that reason, it invents no hole, and the rest of the round stays.
+  claim result
+    == every position, hole in old @holes { position < length.holes or not hole.play.is_started() }
+  claim every position, hole in @holes { hole == ((old @holes).get(position) else CardHole {}) }
+  claim identical(self, Round { ..old self, holes: @holes })
 
   if length.holes >= @holes.size {
     @holes = @holes + List.filled(length.holes - @holes.size, CardHole {})

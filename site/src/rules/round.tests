@@ -24,10 +24,27 @@ test "par goes by the hole's length until it's chosen" {
 test "the next open hole skips those that have ended, and wraps round" {
   round = round_of(["380"] + List.filled(6, bogey[..]) + ["x", bogey])
   expect round.next_open(3) == 0
+  expect round_of(["380", bogey, "x"]).next_open(1) == 3
   expect round_of(List.filled(9, bogey[..])).next_open(0) is none
 }
 
 test "rounds are ordered by their dates, and not by when they were entered" {
   rounds = in_order([round_of([], day: 20), round_of([], day: 3), round_of([], day: 11)])
   expect rounds.map(round => round.date.day) == [3, 11, 20]
+}
+
+test "a round is cut to nine holes unless a later one has a shot, or was picked up" {
+  nine = List.filled(9, bogey[..])
+  var round = round_of(nine)
+  expect round.resize(:eighteen) and round.count_open() == 9
+  expect round.resize(:nine) and round == round_of(nine)
+
+  var longer = round_of(nine + [each("380t", "x")])
+  expect not longer.resize(:nine) and longer.holes.size == 18
+}
+
+test "two rounds on one day are in the order that they were added" {
+  rounds =
+    in_order([Round { ..round_of([]), id: "1700-9" }, Round { ..round_of([]), id: "1600-9" }])
+  expect rounds.map(round => round.id).join(" ") == "1600-9 1700-9"
 }
