@@ -4,7 +4,7 @@ import time { Date }
 import widgets/toasts
 import ./rules/backup
 import ./rules/course { copy_pars }
-import ./rules/hole { Change }
+import ./rules/hole { Change, Ending }
 import ./rules/round { Length, Par, Round, blank_round, in_order }
 import ./rules/sample
 import ./rules/shorthand
@@ -57,10 +57,10 @@ pub fn change_hole(id: HoleId, change: Change) {
   change_round(id.round, round => _ = round.holes[id.position].play.apply(change))
 }
 
-pub fn log_line(id: HoleId, line: Str, first_surface: Surface) {
+pub fn log_line(id: HoleId, line: Str, first_surface: Surface, button: Ending) {
   change_round(
     id.round,
-    round => shorthand.log_line(edit round.holes[id.position].play, line, first_surface),
+    round => shorthand.log_line(edit round.holes[id.position].play, line, first_surface, button),
   )
 }
 

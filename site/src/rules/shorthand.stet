@@ -1,5 +1,5 @@
 // Reads what she types to log shots: one distance, or a whole hole such as "380t 140r+1 12g in".
-import ./hole { Change, Hole }
+import ./hole { Change, Ending, Hole }
 import ./shot { Distance, Penalties, Shot, Surface }
 
 pub type Mistake = empty | bad_word(Text) | bad_distance | out_of_order
@@ -15,18 +15,41 @@ pub fn likely_surface(hole: Hole) -> Surface {
 }
 
 // Logs all of the line or none of it. `first_surface` is for a first shot that has no letter.
-pub fn log_line(edit hole: Hole, line: Str, first_surface: Surface) {
-  claim if fails { identical(hole, old hole) }
+// `button` is the ending that she asked for by pressing one, which comes after the line.
+pub fn log_line(edit hole: Hole, line: Str, first_surface: Surface, button: Ending = :open) {
+  spec typed = line.lower_ascii().replace(",", " ").word_list()
+  spec before = old hole
 
-  words = line.lower_ascii().replace(",", " ")
-  if words.is_blank() { fail Mistake.empty }
+  claim if fails { identical(hole, old hole) }
+  claim succeeds == is_good_line(typed, button, before)
+  claim if succeeds { has_shots_of(typed, first_surface, before, hole) }
+  claim if succeeds {
+    hole.ending == if button == :open { ending_of(typed) } else { button }
+  }
+
+  // Picking up never finishes a hole, whatever else she has typed.
+  claim if before.ending != :holed and (button == :abandoned or typed.has("x")) {
+    hole.ending != :holed
+  }
+
+  text = line.lower_ascii().replace(",", " ")
+  words = text.words().list()
+  if words.is_empty() and button == :open { fail Mistake.empty }
 
   var draft = hole, surface = first_surface
-  for word in words.words() {
+  for position, word in words {
+    invariant is_good_start(typed[..position], before)
+    invariant has_shots_of(typed[..position], first_surface, before, draft)
+    invariant draft.ending
+      == if position == 0 { before.ending } else { ending_of(typed[..position]) }
+    invariant if position == 0 { surface == first_surface }
+
     if not draft.apply(read_word(word, surface)) { fail Mistake.out_of_order }
     surface = likely_surface(draft)
   }
 
+  if button == :holed and not draft.apply(:hole_out) { fail Mistake.out_of_order }
+  if button == :abandoned and not draft.apply(:abandon) { fail Mistake.out_of_order }
   hole = draft
 }
 
@@ -39,6 +62,9 @@ fn read_word(word: Str, usual: Surface) -> Change {
 }
 
 fn read_shot(word: Str, usual: Surface) -> Shot {
+  claim succeeds == is_shot(word)
+  claim if succeeds { spells(word, usual, result) }
+
   (place, extra) = word.cut('+')
   penalties = read_penalties(extra else "0") else fail Mistake.bad_word(word)
   (digits, surface) = split_letter(place) else (place, usual)
@@ -64,4 +90,70 @@ pub table letter(surface: Surface) -> Str {
   :sand    => "s"
   :trees   => "w"
   :green   => "g"
+}
+
+// What the shorthand means. This is for the claims, and shares nothing with the code above.
+
+spec fn is_good_line(words: [[u8]], button: Ending, hole: Hole) -> Bool {
+  hole.ending == :open and is_good_start(words, hole) and match button {
+    :open => words.size > 0
+    :holed => ending_of(words) == :open and hole.shots.size + words.size > 0
+    :abandoned => ending_of(words) == :open
+  }
+}
+
+// Only the last word can end the hole, and the ball can't go in before it has been hit.
+spec fn is_good_start(words: [[u8]], hole: Hole) -> Bool {
+  (words.size == 0 or hole.ending == :open) and every position, word in words {
+    is_shot(word)
+      or (position == words.size - 1
+        and (word == "x" or (word == "in" and hole.shots.size + position > 0)))
+  }
+}
+
+spec fn ending_of(words: [[u8]]) -> Ending {
+  last = words.last() else return :open
+  if last == "in" { :holed } else if last == "x" { :abandoned } else { :open }
+}
+
+// The earlier shots are still there, and are followed by one for each word that isn't the ending.
+spec fn has_shots_of(words: [[u8]], first_surface: Surface, before: Hole, after: Hole) -> Bool {
+  count = if ending_of(words) == :open { words.size } else { words.size - 1 }
+  after.shots.size == before.shots.size + count
+    and after.shots[..before.shots.size] == before.shots
+    and every position in 0..count {
+      shot = after.shots[before.shots.size + position]
+      spells(words[position], if position == 0 { first_surface } else { shot.surface }, shot)
+    }
+}
+
+spec fn is_shot(word: [u8]) -> Bool {
+  1 <= (distance_in(word) else 0) <= 999 and 0 <= (penalties_in(word) else -1) <= 4
+}
+
+spec fn spells(word: [u8], usual: Surface, shot: Shot) -> Bool {
+  distance_in(word) == Int(shot.distance)
+    and penalties_in(word) == Int(shot.penalties)
+    and (surface_in(word.cut('+').0) else usual) == shot.surface
+}
+
+spec fn distance_in(word: [u8]) -> Int? {
+  place = word.cut('+').0
+  place[..place.size - if surface_in(place) is none { 0 } else { 1 }].parse_digits(10)
+}
+
+spec fn penalties_in(word: [u8]) -> Int? {
+  if word.cut('+').1 is some(digits) { digits.parse_digits(10) } else { 0 }
+}
+
+spec fn surface_in(place: [u8]) -> Surface? {
+  match try place.last() {
+    't' => :tee
+    'f' => :fairway
+    'r' => :rough
+    's' => :sand
+    'w' => :trees
+    'g' => :green
+    else => none
+  }
 }

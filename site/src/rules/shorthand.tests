@@ -1,6 +1,6 @@
-fn logged(line: Str, first_surface: Surface = :tee) -> Hole {
+fn logged(line: Str, first_surface: Surface = :tee, button: Ending = :open) -> Hole {
   var hole = Hole()
-  log_line(edit hole, line, first_surface)
+  log_line(edit hole, line, first_surface, button)
   hole
 }
 
@@ -18,6 +18,20 @@ test "shots without letters take the chosen surface, and then the likely ones" {
   expect logged("480 260 90 20 3").shots.map(shot => shot.surface.name).join(" ")
     == "tee fairway fairway green green"
   expect logged("30", first_surface: :sand).shots == [Shot { surface: :sand, distance: 30 }]
+}
+
+test "a putt is likely after a putt, or after a shot from 150 yards or less with no penalty" {
+  lines = ["150f", "151f", "150f+1", "200g", "2g+1"]
+  expect lines.map(line => likely_surface(logged(line)).name).join(" ")
+    == "green fairway fairway green green"
+}
+
+test "a button ends the hole after the shots that she has typed" {
+  expect logged("380t 9g", button: :holed) == logged("380t 9g in")
+  expect logged("380t 9g", button: :abandoned) == logged("380t 9g x")
+  expect logged(" ", button: :abandoned) == logged("x")
+  expect logged(each("", "380 x", "380 in"), button: :holed) fails Mistake.out_of_order
+  expect logged(each("380 x", "380 in"), button: :abandoned) fails Mistake.out_of_order
 }
 
 expect logged("380 x").ending == :abandoned

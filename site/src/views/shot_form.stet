@@ -1,7 +1,7 @@
 // Logs the next shot of an open hole, or ends it.
 import icons { Icon }
 import ../diary { HoleId }
-import ../rules/hole { Hole }
+import ../rules/hole { Ending, Hole }
 import ../rules/shorthand { Mistake, letter, likely_surface }
 import ../rules/shot { Distance, Surface, max_distance }
 
@@ -12,10 +12,10 @@ pub view ShotForm(id: HoleId, hole: Hole, known_length: Distance?) {
   live surface = @chosen else likely_surface(hole)
   live offered = if hole.shots.is_empty() and @surface == :tee { known_length } else { none }
 
-  fn log(words: Text) {
+  fn log(words: Text, button: Ending) {
     // A new shot or a message pushes the controls down. This acts once that has been drawn.
     Window.scroll_into_view("shot-form")
-    diary.log_line(id, words, @surface) catch mistake {
+    diary.log_line(id, words, @surface, button) catch mistake {
       @problem = explain(mistake)
       return
     }
@@ -24,11 +24,11 @@ pub view ShotForm(id: HoleId, hole: Hole, known_length: Distance?) {
   }
 
   fn add() {
-    log(if @line.is_blank() and @offered is some(yards) { "{yards}" } else { @line })
+    log(if @line.is_blank() and @offered is some(yards) { "{yards}" } else { @line }, :open)
   }
 
   // A distance that she has typed, but not added, is the hole's last shot.
-  fn end(word: Str) { log("{@line} {word}") }
+  fn end(ending: Ending) { log(@line, ending) }
 
   <form id="shot-form" class="shot-form" on.submit={add()}>
     <h3>"Where did shot {hole.shots.size + 1} start?"</h3>
@@ -62,11 +62,11 @@ pub view ShotForm(id: HoleId, hole: Hole, known_length: Distance?) {
       <button
         type="button"
         disabled={hole.shots.is_empty() and @line.is_blank()}
-        on.click={end("in")}
+        on.click={end(:holed)}
       >
         <Icon name={icons.flag}/>"It went in"
       </button>
-      <button type="button" class="ghost" on.click={end("x")}>"I picked up"</button>
+      <button type="button" class="ghost" on.click={end(:abandoned)}>"I picked up"</button>
     </div>
     <p class="muted wide-only">
       "Or type a whole hole, such as " <code>"380t 140r+1 12g 2g in"</code>
