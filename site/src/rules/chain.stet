@@ -3,10 +3,11 @@
 // The strokes from a situation are the average, over her shots from there, of what the shot cost
 // plus the strokes from where it ended. That's one equation for each situation, and they're solved
 // together, since a bunker shot can lead back to the bunker.
+import ./hole { Hole }
 import ./linear { Equation }
 import ./round { Round }
 import ./shot { Surface }
-import ./situation { Situation, all_situations, situation_count }
+import ./situation { Situation, all_situations, situation_count, situation_of }
 import ./step { Outcome, Step, steps_of }
 
 // A guess counts as this many shots in each situation. It keeps one lucky shot from being taken as
@@ -35,25 +36,113 @@ pub type Chain {
 }
 
 pub fn learn(rounds: [Round]) -> Chain {
-  var counts = Map<Step, Int>(), finished = Finished {}
-  for round in rounds {
-    for hole in round.holes {
-      steps = steps_of(hole.play)
-      for step in steps { counts.get_or_insert(step, 0) += 1 }
-      if hole.play.score() is some(score) { finished.add(steps, score) }
-    }
+  // Each step counts as often as she made it, and nothing else does.
+  claim every step: Step {
+    times_in(result.counts, step) == sum_holes(rounds, hole => times_made(step, hole))
   }
 
+  // The page learns that a ball went in once for each hole that she finished, and for no other.
+  claim times_holed(result.counts) == sum_finished(rounds, _ => 1)
+
+  // The scale goes by nothing but what's tallied from the finished holes.
+  claim identical(result.guess_scale, tally(rounds).finished.guess_scale())
+
+  Tally { counts, finished } = tally(rounds)
   Chain { counts, guess_scale: finished.guess_scale() }
 }
+
+type Tally { counts: Map<Step, Int>, finished: Finished }
 
 // The holes that have a score.
 type Finished { counts: Map<Step, Int> = Map(), starts: List<Situation> = [], strokes: Int = 0 }
 
+fn tally(rounds: [Round]) -> Tally {
+  claim every step: Step {
+    times_in(result.counts, step) == sum_holes(rounds, hole => times_made(step, hole))
+  }
+
+  claim times_holed(result.counts) == sum_finished(rounds, _ => 1)
+
+  // No step, start or stroke of an unfinished hole gets in among those of the finished ones.
+  claim every step: Step {
+    times_in(result.finished.counts, step) == sum_finished(rounds, hole => times_made(step, hole))
+  }
+
+  claim every start: Situation {
+    result.finished.starts.count_of(start)
+      == sum_finished(rounds, hole => Int(starts_at(start, hole)))
+  }
+
+  claim result.finished.strokes == sum_finished(rounds, strokes_on)
+
+  var counts = Map<Step, Int>(), finished = Finished {}
+  for done, round in rounds {
+    invariant finished.strokes == sum_finished(rounds[..done], strokes_on)
+
+    for position, hole in round.holes {
+      invariant finished.strokes
+        == sum_finished(rounds[..done], strokes_on)
+          + round.holes[..position].sum(it => if it.play.ending == :holed {
+            strokes_on(it.play)
+          } else {
+            0
+          })
+
+      steps = steps_of(hole.play)
+      add_steps(edit counts, steps)
+      if hole.play.score() is some(score) { finished.add(steps, score) }
+    }
+  }
+
+  Tally { counts, finished }
+}
+
+fn add_steps(edit counts: Map<Step, Int>, steps: [Step]) {
+  claim every step: Step {
+    times_in(counts, step) == times_in(old counts, step) + steps.count_of(step)
+  }
+
+  claim times_holed(counts) == times_holed(old counts) + steps.count(step => step.to == :holed)
+
+  for step in steps { counts.get_or_insert(step, 0) += 1 }
+}
+
 fn Finished.add(edit self, steps: [Step], score: Int) {
-  for step in steps { @counts.get_or_insert(step, 0) += 1 }
+  claim every step: Step {
+    times_in(@counts, step) == times_in(old @counts, step) + steps.count_of(step)
+  }
+
+  claim @starts == old @starts + [steps[0].from] and @strokes == old @strokes + score
+
+  add_steps(edit @counts, steps)
   @starts.push(steps[0].from)
   @strokes += score
+}
+
+spec fn sum_holes(rounds: [Round], amount: fn(Hole) -> Int) -> Int {
+  rounds.sum(round => round.holes.sum(hole => amount(hole.play)))
+}
+
+spec fn sum_finished(rounds: [Round], amount: fn(Hole) -> Int) -> Int {
+  rounds.sum(round => round.holes.sum(hole => if hole.play.ending == :holed {
+    amount(hole.play)
+  } else {
+    0
+  }))
+}
+
+spec fn times_made(step: Step, hole: Hole) -> Int { steps_of(hole).count_of(step) }
+
+spec fn strokes_on(hole: Hole) -> Int { hole.shots.size + hole.shots.sum(shot => shot.penalties) }
+
+spec fn starts_at(start: Situation, hole: Hole) -> Bool {
+  hole.shots.size > 0 and situation_of(hole.shots[0]) == start
+}
+
+spec fn times_in(counts: Map<Step, Int>, step: Step) -> Int { counts.get(step) else 0 }
+
+spec fn times_holed(counts: Map<Step, Int>) -> Int {
+  counts.entry_list().sum(entry => if entry.key.to == :holed { entry.value } else { 0 })
 }
 
 // The guesses would pull her figures toward someone else's game, so they're scaled until these

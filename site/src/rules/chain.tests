@@ -1,4 +1,4 @@
-import ./helpers { AnyHole, is_near, place, round_of, rounds_of }
+import ./helpers { AnyHole, diary_of, is_near, place, round_of, rounds_of }
 import ./hole { Hole }
 import ./situation { situation_of }
 
@@ -86,7 +86,9 @@ fn slow_forecast(rounds: [Round]) -> List<F64> {
   if finished.is_empty() { return slow_strokes(holes, 1.0) }
 
   taken = finished.sum(hole => hole.shots.sum(shot => 1 + shot.penalties))
-  var low = 0.0, high = 128.0  // A generated hole takes 8 strokes at most, and so needs 70 at most.
+
+  // The least guess is 1.1, so this scale makes every guess more than all of her strokes.
+  var low = 0.0, high = 10.0 * F64(taken)
   while high - low > 1e-8 {
     middle = (low + high) / 2.0
     strokes = slow_strokes(finished, middle)
@@ -104,4 +106,27 @@ test "the forecast matches a slow model, and is never under one stroke" (holes: 
     expect is_near(forecast.from(situation), expected[situation.index()])
     expect forecast.from(situation) >= 1.0
   }
+}
+
+type FewHoles = List<Hole> where it.size <= 12
+
+test "the forecast matches the slow model for any shots, penalties and endings" (holes: FewHoles) {
+  rounds = diary_of(holes)
+  (forecast, expected) = (learn(rounds).forecast(), slow_forecast(rounds))
+  for situation in all_situations {
+    // The model's error grows with the figure, and a hole of many shots makes that large.
+    expect is_near(forecast.from(situation) / expected[situation.index()], 1.0)
+  }
+}
+
+test "the holes that she didn't finish have no say in the guesses' scale" (holes: List<Hole>) {
+  finished = holes.filter(hole => hole.ending == :holed)
+  expect learn(diary_of(holes)).guess_scale == learn(diary_of(finished)).guess_scale
+}
+
+test "the map shows a ball going in once for each finished hole" (holes: List<Hole>) {
+  chain = learn(diary_of(holes))
+  leads = all_situations.flat_map(situation => chain.leads_from(situation))
+  expect leads.filter(lead => lead.to == :holed).sum(lead => lead.shots)
+    == holes.count(hole => hole.ending == :holed)
 }

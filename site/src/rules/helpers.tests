@@ -53,3 +53,15 @@ pub fn rounds_of(holes: [AnyHole]) -> List<Round> {
 
   rounds
 }
+
+// Nine-hole rounds of these holes, which may have any shots and any ending.
+pub fn diary_of(holes: [Hole]) -> List<Round> {
+  var rounds = List<Round>()
+  for chunk in holes.chunks(9) {
+    var round = Round { ..round_of([]), id: "round-{rounds.size + 1}" }
+    for position, hole in chunk { round.holes[position].play = hole }
+    rounds.push(round)
+  }
+
+  rounds
+}

@@ -31,6 +31,8 @@ pub fn steps_of(hole: Hole) -> List<Step> {
     every step in result { step.to != :holed }
   }
 
+  claim result.count(step => step.to == :holed) == Int(hole.ending == :holed)
+
   var steps = List<Step>()
   for position, shot in hole.shots {
     to: Outcome = match hole.shots.get(position + 1) {
