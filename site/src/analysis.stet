@@ -3,7 +3,6 @@ import json { Json }
 import storage
 import ./diary
 import ./rules/area { Area }
-import ./rules/gains { Yardstick }
 import ./rules/practice { Game, Percent }
 import ./rules/trend
 
@@ -16,7 +15,7 @@ live saved = storage.slot("questions", Questions {})
 var sample_hunch: Area? = Area.putting
 
 pub live game = Game(diary.rounds)
-pub live yardstick = Yardstick(@game.forecast)
+pub live yardstick = @game.yardstick
 pub live trends = trend.trends(diary.rounds, @yardstick)
 
 // The share of her misses that she hopes to mend.

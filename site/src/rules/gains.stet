@@ -16,17 +16,21 @@ pub fn rounded(strokes: F64) -> Strokes {
 // and never rounded again, so the figures on the screen add up exactly.
 pub type Yardstick { strokes: List<Strokes> }
   claim @strokes.size == situation_count
+  // No situation needs under one stroke.
+  claim every needed in @strokes { needed.units >= 100 }
 
+// The forecast is worked out in floats, where no proof follows it, so it's checked here.
 pub fn Yardstick.new(forecast: Forecast) -> Yardstick {
-  Yardstick {
-    strokes: List.filled_by(
-      situation_count,
-      index => rounded(forecast.from(all_situations[index])),
-    ),
-  }
+  strokes = List.filled_by(situation_count, index => rounded(forecast.from(all_situations[index])))
+  if strokes.any(needed => needed < 1.00) { panic("a situation needs under one stroke") }
+  Yardstick { strokes }
 }
 
-pub fn Yardstick.from(self, situation: Situation) -> Strokes { @strokes[situation.index()] }
+pub fn Yardstick.from(self, situation: Situation) -> Strokes {
+  claim result.units >= 100
+
+  @strokes[situation.index()]
+}
 
 pub fn Yardstick.after(self, outcome: Outcome) -> Strokes {
   match outcome {

@@ -5,7 +5,7 @@
 // includes the chips and putts that would no longer be needed.
 import ./area { Area, area_of, is_miss }
 import ./chain { Chain, Forecast }
-import ./gains { Strokes, rounded }
+import ./gains { Strokes, Yardstick, rounded }
 import ./round { Round }
 import ./situation { Situation, all_situations, situation_count }
 import ./step { Step, steps_of }
@@ -31,6 +31,7 @@ fn Split.cost_of_misses(self) -> F64 {
 pub type Game {
   pub readonly chain: Chain,
   pub readonly forecast: Forecast,
+  pub readonly yardstick: Yardstick,
   starts: List<Situation>,  // Where each hole that she played began.
   splits: List<Split>,      // One for each situation.
   average: Strokes?,
@@ -42,12 +43,42 @@ pub fn Game.new(rounds: [Round]) -> Game {
     result.usual_round().units == 100 * 18 * strokes_in(rounds) / holes_in(rounds)
   }
 
+  // What's learned then agrees with it. Over those holes, what she usually takes adds up to what
+  // she took, to within a hundredth for each.
+  claim if is_all_finished(rounds) and holes_in(rounds) > 0 {
+    (usually_taken(result.yardstick, rounds) - 100 * strokes_in(rounds)).abs() <= holes_in(rounds)
+  }
+
   learned = chain.learn(rounds)
   forecast = learned.forecast()
+  yardstick = Yardstick(forecast)
+  average = true_average(rounds)
+  if average is not none and not fits_scores(yardstick, rounds) {
+    panic("what was learned doesn't fit her scores")
+  }
+
   starts =
     rounds.flat_map(round => round.holes.filter_map(hole => steps_of(hole.play).first()?.from))
   splits = split_shots(learned, forecast)
-  Game { chain: learned, forecast, starts, splits, average: true_average(rounds) }
+  Game { chain: learned, forecast, yardstick, starts, splits, average }
+}
+
+// The guesses' scale should make this so, but that's worked out in floats, where no proof follows
+// it. Rounding to hundredths uses up only half of the room that this allows.
+fn fits_scores(yardstick: Yardstick, rounds: [Round]) -> Bool {
+  claim result
+    == ((usually_taken(yardstick, rounds) - 100 * strokes_in(rounds)).abs() <= holes_in(rounds))
+
+  var expected = 0, strokes = 0, holes = 0
+  for round in rounds {
+    for hole in round.holes {
+      expected += yardstick.expected(hole.play)?.units else 0
+      strokes += hole.play.strokes()
+      if not hole.play.shots.is_empty() { holes += 1 }
+    }
+  }
+
+  (expected - 100 * strokes).abs() <= holes
 }
 
 // Her strokes for 18 holes, which nobody knows if a hole with a shot is unfinished. It's cut to
@@ -82,6 +113,11 @@ spec fn holes_in(rounds: [Round]) -> Int {
 
 spec fn strokes_in(rounds: [Round]) -> Int {
   rounds.sum(round => round.holes.sum(hole => hole.play.strokes()))
+}
+
+// In hundredths of a stroke.
+spec fn usually_taken(yardstick: Yardstick, rounds: [Round]) -> Int {
+  rounds.sum(round => round.holes.sum(hole => yardstick.expected(hole.play)?.units else 0))
 }
 
 fn split_shots(learned: Chain, forecast: Forecast) -> List<Split> {

@@ -1,4 +1,5 @@
-import ./helpers { AnyHole, is_near, place, round_of, rounds_of }
+import ./hole { Hole }
+import ./helpers { AnyHole, diary_of, hole_of, is_near, place, round_of, rounds_of }
 
 const green_hit = "140t 15g 2g in"
 const green_missed = "140t 15r 15g 2g in"
@@ -67,4 +68,33 @@ test "no figure depends on the last shot of an unfinished hole, or on picking up
   left_open = Game(rounds_of(holes) + [round_of(["380t 140f"])])
   expect picked_up.usual_round() == left_open.usual_round() >= 18.00
   expect picked_up.forecast == left_open.forecast
+}
+
+// Making a Game panics if what's learned is under one stroke, or doesn't fit her scores.
+test "whatever she has logged, what's learned passes its checks" (holes: List<Hole>) {
+  var finished = copy holes
+  for edit hole in finished {
+    _ = hole.apply(:reopen)
+    _ = hole.apply(:hole_out)
+  }
+
+  for diary in [diary_of(holes), diary_of(finished)] {
+    game = Game(diary)
+    expect game.holes_played() == 0 or game.usual_round() >= 18.00
+  }
+}
+
+test "the checks pass on freak diaries too, where the guesses' scale is zero or huge" {
+  endless = "{"1g+4 ".repeat(2000)}in"
+  aces = List.filled(3000, hole_of("140t in"))
+  for holes in [aces, [hole_of(endless)], aces + [hole_of(endless)]] {
+    game = Game(diary_of(holes))
+    expect game.usual_round().units == 1800 * holes.sum(hole => hole.strokes()) / holes.size
+    expect game.yardstick.from(place("2g")) >= 1.00
+  }
+}
+
+test "another golfer's figures don't fit her scores" {
+  (hers, other) = ([round_of([green_hit])], [round_of([green_missed])])
+  expect fits_scores(Game(hers).yardstick, hers) and not fits_scores(Game(other).yardstick, hers)
 }
