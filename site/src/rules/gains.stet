@@ -2,7 +2,7 @@
 import ./area { Area, area_of }
 import ./chain { Forecast }
 import ./hole { Hole }
-import ./round { Round }
+import ./round { CardHole, Round }
 import ./situation { Situation, all_situations, situation_count, situation_of }
 import ./step { Outcome, Step, steps_in, steps_of }
 
@@ -41,6 +41,8 @@ pub fn Yardstick.after(self, outcome: Outcome) -> Strokes {
 
 // It's positive if the shot left her better off than usual.
 pub fn Yardstick.gain(self, step: Step) -> Strokes {
+  claim result.units == gained_by(self, step)
+
   @from(step.from) - @after(step.to) - Strokes.units(100 * step.strokes())
 }
 
@@ -55,6 +57,12 @@ pub fn Yardstick.gains(self, hole: Hole) -> List<Strokes> {
     result.size == hole.shots.size
       and result.sum(gain => gain.units) == expected.units - 100 * score
   }
+
+  claim result.sum(gain => gain.units) == gained_on(self, hole)
+
+  // The last shot of an unfinished hole has no gain, so it isn't credited with going in.
+  claim if hole.ending != :holed { result.size == max(hole.shots.size - 1, 0) }
+  claim every position, gain in result { gain.units == gained_by(self, steps_of(hole)[position]) }
 
   steps = steps_of(hole)
   var gains = List<Strokes>()
@@ -94,7 +102,65 @@ pub fn Yardstick.ledger(self, hole: Hole) -> Ledger? {
 }
 
 pub fn Yardstick.gains_in(self, round: Round, area: Area) -> List<Strokes> {
+  claim result.sum(gain => gain.units) == gained_in(self, steps_in(round), area)
+
   steps_in(round).filter(step => area_of(step.from) == area).map(step => @gain(step))
 }
 
-pub fn total(gains: [Strokes]) -> Strokes { Strokes.units(gains.sum(gain => gain.units)) }
+pub data AreaGain { key area: Area, shots: Int, gained: Strokes }
+
+// Where a round's strokes went.
+pub fn Yardstick.by_area(self, round: Round) -> List<AreaGain> {
+  // The parts of the game share out exactly what the holes gained.
+  claim result.sum(part => part.gained.units) == round.holes.sum(hole => gained_on(self, hole.play))
+
+  parts = Area.all.map(area => {
+    gains = @gains_in(round, area)
+    AreaGain { area, shots: gains.size, gained: total(gains) }
+  })
+
+  prove every position, area in Area.all {
+    parts[position].gained.units == gained_in(self, steps_in(round), area)
+  }
+
+  proof areas_share(self, steps_in(round))
+  prove parts.sum(part => part.gained.units) == steps_in(round).sum(step => gained_by(self, step))
+  proof holes_share(self, round.holes)
+  parts
+}
+
+pub fn total(gains: [Strokes]) -> Strokes {
+  claim result.units == gains.sum(gain => gain.units)
+
+  Strokes.units(gains.sum(gain => gain.units))
+}
+
+// In hundredths of a stroke.
+spec fn gained_by(yardstick: Yardstick, step: Step) -> Int {
+  left = if step.to is :at(next) { yardstick.from(next).units } else { 0 }
+  yardstick.from(step.from).units - left - 100 * (1 + step.penalties)
+}
+
+spec fn gained_on(yardstick: Yardstick, hole: Hole) -> Int {
+  steps_of(hole).sum(step => gained_by(yardstick, step))
+}
+
+spec fn gained_in(yardstick: Yardstick, steps: [Step], area: Area) -> Int {
+  steps.sum(step => if area_of(step.from) == area { gained_by(yardstick, step) } else { 0 })
+}
+
+proof fn areas_share(yardstick: Yardstick, steps: [Step]) {
+  claim Area.all.sum(area => gained_in(yardstick, steps, area))
+    == steps.sum(step => gained_by(yardstick, step))
+
+  if steps.size > 0 { areas_share(yardstick, steps[..steps.size - 1]) }
+}
+
+proof fn holes_share(yardstick: Yardstick, holes: [CardHole]) {
+  require every hole in holes { steps_of(hole.play) returns _ }
+
+  claim holes.flat_map(hole => steps_of(hole.play)).sum(step => gained_by(yardstick, step))
+    == holes.sum(hole => gained_on(yardstick, hole.play))
+
+  if holes.size > 0 { holes_share(yardstick, holes[..holes.size - 1]) }
+}

@@ -1,6 +1,5 @@
 // What each part of the game gained or lost in one round.
 import ../analysis
-import ../rules/area { Area }
 import ../rules/gains { Strokes, total }
 import ../rules/round { Round }
 import ./words { signed, tone }
@@ -9,8 +8,8 @@ import ./words { signed, tone }
 const least_scale: Strokes = 2.00
 
 pub view RoundGains(round: Round) {
-  live by_area = Area.all.map(area => analysis.yardstick.gains_in(round, area))
-  live totals = @by_area.map(gains => total(gains))
+  live by_area = analysis.yardstick.by_area(round)
+  live totals = @by_area.map(part => part.gained)
   live scale = max(least_scale, @totals.map(it => it.abs()).max() else least_scale)
 
   <section>
@@ -26,12 +25,12 @@ pub view RoundGains(round: Round) {
       </p>
     </hgroup>
     <ul class="area-gains">
-      for position, area in Area.all key position {
-        gained = @totals[position]
+      for part in @by_area {
+        gained = part.gained
         <li>
           <span>
-            "{area.label} "
-            <small class="muted">{@by_area[position].size.with_noun("shot", "shots")}</small>
+            "{part.area.label} "
+            <small class="muted">{part.shots.with_noun("shot", "shots")}</small>
           </span>
           <span class="axis">
             <span
