@@ -29,3 +29,11 @@ test "only the shots that lost strokes are dashed" with test_tabs {
   expect tab.count(css(".flight.loss")) == 1 and tab.count(css(".flight.gain")) == 2
   expect tab.count(css(".flight.gain[d$='150.0 100.0']")) == 1
 }
+
+test "each shot is drawn on its own surface" with test_tabs {
+  tab = open_diary([golf.round_of(["380t 150w 20s 3g"])], "/?screen=rounds&round=round-1")
+  for position, surface in ["tee", "trees", "sand", "green"] {
+    expect tab.attribute(css(".sketch [data-surface={surface}]"), "transform")
+      == tab.attribute(css(".sketch .ball", text: "{position + 1}"), "transform")
+  }
+}

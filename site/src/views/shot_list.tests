@@ -1,4 +1,4 @@
-import test_tabs { BrowserTab, css }
+import test_tabs { BrowserTab, css, wait }
 import ../helpers { marks, open_diary }
 import ../rules/helpers as golf
 
@@ -52,4 +52,41 @@ test "the par that she chooses changes the card, and not the score" {
   expect tab.value("Par") == "4" and tab.count(css("[data-shape=ring]")) == 0
   tab.type("Par", "Par 5")
   expect marks(tab) == "4" and tab.count(css("[data-shape=ring]")) == 1
+}
+
+test "a corrected surface and distance are saved, and not only left in their fields" {
+  tab = open_hole("380t 140f+1 12g in")
+  tab.type("Surface of shot 2", "Sand")
+  tab.type("Distance of shot 2", "95")
+  tab.press("enter")
+  tab.type("Penalties for shot 3", "+4")
+  wait(1s)
+  tab.reload()
+  expect shown_shots(tab) == "tee 380+0, sand 95+1, green 12+4" and marks(tab) == "8"
+}
+
+test "each row has its number, its unit, and the color of its penalty and its gain" {
+  // The gains on this hole are worked out in round_screen.tests.
+  tab = open_hole("140t 15s+1 2g in")
+  expect tab.texts(css(".shot-number")) == ["1", "2", "3"]
+  expect tab.texts(css(".shots .input span")) == ["yd", "yd", "ft"]
+  expect tab.texts(css(".gained.loss")) == ["−0.21"]
+  expect tab.texts(css(".gained.gain")) == ["+0.13", "+0.08"]
+  expect tab.attribute(css("select.loss"), "aria-label") == "Penalties for shot 2"
+  expect tab.texts(css("select.loss option")) == ["–", "+1", "+2", "+3", "+4"]
+  expect tab.count(css(".headings")) == 1
+  tab.click("Hole 2")
+  expect tab.count(css(".headings")) == 0
+}
+
+test "correcting a hole that she picked up on never finishes it" {
+  tab = open_hole("380t 140f 12g x")
+  tab.type("Surface of shot 2", "Sand")
+  for item in ["Insert a shot before it", "Remove this shot", "Remove this shot"] {
+    tab.click("More for shot 3")
+    tab.click(item)
+    expect marks(tab) == "✕"
+  }
+
+  expect shown_shots(tab) == "tee 380+0, sand 140+0"
 }
