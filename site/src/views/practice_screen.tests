@@ -35,6 +35,12 @@ test "a larger gain saves more" {
   tab.type("Share of misses to fix", "50")
   expect tab.texts(css(".saving"))[..2] == ["3.5", "2.7"]
   expect tab.has_text(css(".lead"), "Fixing 50% of your misses there would save about 3.5 strokes")
+
+  // Then p is 16.168 / 13.5, the sand 2.392, and the tee (9 + 7.5p + 1.5 × 2.392 + 6.293) / 11.
+  expect tab.texts(css(".stats > div"))[1].starts_with("With 50% fewer misses")
+  expect tab.texts(css(".stats dd"))[..2] == ["52.0", "45.6"]
+  tab.reload()
+  expect tab.value("Share of misses to fix") == "50" and tab.texts(css(".effort strong")) == ["50%"]
 }
 
 test "her hunch is answered and remembered, and the sample's isn't taken for hers" {
@@ -59,4 +65,53 @@ test "a diary with no shots gives no advice and no figures" {
   tab.click("Practice")
   expect tab.texts(css("h1")) == ["It's too soon to say."]
   expect tab.count(css(".stats, .ranking")) == 0
+}
+
+test "the advice, its check and the map's first choice all go by the share that she has chosen" {
+  // Each putt that's mended leaves fewer to mend, so the larger gain puts approach shots ahead.
+  lines =
+    ["140t 2g in"] + List.filled(8, "140t 2g 2g in"[..]) + List.filled(9, "140t 15s 2g in"[..])
+  tab = open_diary(List.filled_by(4, index => golf.round_of(lines, day: index + 1)))
+  expect tab.texts(css("h1")) == ["Start here. Practice your putting."]
+  tab.type("Share of misses to fix", "50")
+  expect tab.texts(css("h1")) == ["Start here. Practice your approach shots."]
+  expect tab.texts(css(".best h3")) == ["Approach"]
+    and tab.has_text(css(".confidence"), "It holds up")
+  expect tab.texts(css(".stats dd"))[2] == "4"
+  tab.click("Situations")
+  expect tab.texts(css(".details h2")) == ["Tee, 101–150 yd"]
+}
+
+test "advice that only half of her rounds give is a close call" {
+  wild = List.filled(8, "140t 15r 15g 2g in"[..]) + ["140t 15g 2g in"]
+  shaky = List.filled(2, "140t 15g 5g 2g in"[..]) + List.filled(7, "140t 15g 2g in"[..])
+  tab = open_diary(
+    List.filled_by(6, day => golf.round_of(if day % 2 == 0 { wild } else { shaky }, day: day + 1))
+  )
+  expect tab.has_text(css(".confidence"), "It's a close call")
+}
+
+test "with one hole and no misses, no part of the game is marked as the best to practice" {
+  tab = open_diary([golf.round_of(["140t 2g in"])])
+  expect tab.texts(css("h1")) == ["It's too soon to say."]
+  expect tab.texts(css(".stats dd")) == ["36.0", "36.0", "1", "2"]
+  expect tab.texts(css(".saving")) == List.filled(6, "0.0") and tab.count(css(".best")) == 0
+  expect tab.texts(css(".name small"))[0] == "Tee shots on holes over 200 yards"
+  expect tab.texts(css(".evidence")).count(it => it == "You haven't logged any of these yet.") == 4
+}
+
+test "every hunch is answered by its own name" {
+  tab = open_practice()
+  for (choice, name) in [
+    ("Driving", "driving"), ("Long game", "long game"), ("Short game", "short game"),
+    ("Bunkers", "bunker play"),
+  ] {
+    tab.type("What do you blame?", choice)
+    expect tab.texts(css("h1")) == ["You blame your {name}. Practice your putting."]
+  }
+}
+
+test "the sample's figures are its own" {
+  tab = open_tab("/")
+  expect tab.texts(css(".stats dd"))[2] == "14" and tab.has_text(css(".confidence"), "It holds up")
 }

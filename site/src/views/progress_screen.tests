@@ -28,6 +28,14 @@ test "a golfer who stops three-putting sees it in the words, the figures and the
   expect heights.join(" ") == "129 129 21 21"
   expect tab.attribute(css("article:last-child .earlier"), "d") == "M32 129H168"
   expect tab.attribute(css("article:last-child .recent"), "d") == "M176 21H312"
+  expect tab.attribute(css("article:last-child circle:first-of-type"), "data-tip")
+    == "Heath, Mar 1, 2026: −9.54"
+  expect tab.texts(css("article:last-child text"))
+    == ["+10", "0", "−10", "Mar 1, 2026", "Mar 9, 2026"]
+  expect [1, 2, 3]
+      .map(nth => tab.attribute(css("article:last-child text:nth-of-type({nth})"), "y") else "")
+      .join(" ")
+    == "16 76 136"
 }
 
 test "with too few rounds, it says how many are needed" {
@@ -41,4 +49,28 @@ test "with too few rounds, it says how many are needed" {
 test "the sample has a part that's improving and a part that's slipping" {
   expect open_tab("/?screen=progress").texts(css("h1"))
     == ["Improving: short game. Slipping: driving."]
+}
+
+test "rounds that are alike show no change, and of five the middle one counts as earlier" {
+  rounds = List.filled_by(5, index => nine_holes("140t 15g 2g in", index + 1))
+  tab = open_diary(rounds + [golf.round_of(["140t 15g 2g in"], day: 9)], "/?screen=progress")
+  expect tab.texts(css("h1")) == ["Nothing has clearly changed yet."]
+  expect tab.has_text(css("hgroup"), "Your last 2 rounds against the 3 before them.")
+  expect tab.texts(css("article h2")).join(", ")
+    == "Driving, Long game, Approach, Short game, Bunkers, Putting"
+
+  // Five dots share the 288 units from 28 to 316, and the last two are shaded.
+  shade = css("article:last-child .recent-half")
+  expect tab.count(css("article:last-child circle")) == 5
+  expect ["x", "width"].map(name => tab.attribute(shade, name)?.to_float()?.round() else 0.0)
+    == [201.0, 115.0]
+}
+
+test "a golfer who starts three-putting is told that she's slipping" {
+  (poor, good) = ("140t 15g 5g 2g in", "140t 15g 2g in")
+  rounds = [nine_holes(good, 1), nine_holes(good, 2), nine_holes(poor, 3), nine_holes(poor, 4)]
+  tab = open_diary(rounds, "/?screen=progress")
+  expect tab.texts(css("h1")) == ["Slipping: putting."]
+  expect tab.texts(css(".badge.danger")) == ["Slipping"]
+  expect tab.texts(css(".change"))[5] == "−18.00 a round, from +8.46 to −9.54"
 }

@@ -41,3 +41,37 @@ test "a diary with no shots has nothing to map" {
   expect open_diary([golf.round_of([])], "/?screen=situations&from=900")
     .is_visible("Nothing to map yet")
 }
+
+test "a figure sits in its surface's lane and its distance's row, and the chosen one is marked" {
+  tab = open_map()
+  expect tab.texts(css(".lane")) == ["Trees", "Rough", "Fairway", "Sand", "Tee"]
+  expect tab.attribute(css(".lane[data-surface=tee]"), "x") == "396"
+  expect tab.attribute(css(".band", text: "101–150 yd"), "y") == "423"
+
+  // That's 396 of the map's 440 across, and 419 of its 740 down.
+  tee = css(".map [aria-pressed=true]")
+  expect (tab.attribute(tee, "style") else "").starts_with("left: 90%; top: 56.62")
+  expect tab.attribute(tee, "aria-label") == "Tee, 101–150 yd"
+  expect tab.attribute(tee, "aria-description") == "2.35 strokes"
+  expect tab.attribute(css(".leads li:first-child .bar"), "style") == "width: 66%;"
+  expect tab.texts(css(".place .loss")) == ["1 penalty"]
+}
+
+test "a figure from under ten shots comes with a warning" {
+  (holes, is_warned) = each((1, true), (9, true), (10, false))
+  tab = open_diary([golf.round_of(List.filled(holes, "140t in"[..]))], "/?screen=situations")
+  expect tab.has_text(css(".details"), "That's too few to be sure.") == is_warned
+  expect tab.texts(css(".share")) == ["{holes} of {holes}"]
+}
+
+test "with no misses to mend, the map opens where she has played the most shots" {
+  tab = open_diary([golf.round_of(["140t 2g in", "90t 2g in"])], "/?screen=situations")
+  expect tab.texts(css(".details h2")) == ["Green, 1–3 ft"]
+}
+
+test "a putt that she picked up after never shows as going in" {
+  tab = open_diary([golf.round_of(["140t 2g x", "140t 2g"])], "/?screen=situations")
+  tab.click("Green, 1–3 ft")
+  expect tab.texts(css(".usual")) == ["1.10 strokes to finish, from 0 shots"]
+  expect tab.count(css(".leads, .details .headings, .route")) == 0
+}

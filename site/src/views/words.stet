@@ -33,3 +33,6 @@ expect [3, 0, -1].map(against_par).join(" ") == "+3 E −1"
 expect tenths(1.75) == "1.8"
 expect tenths(-0.04) == "0.0"
 expect tenths(-12.26) == "−12.3"
+expect tenths(-0.05) == "−0.1"
+expect against_par(1) == "+1"
+expect [tone(0.01), tone(0.00), tone(-0.01)] == ["gain", "even", "loss"]
