@@ -19,12 +19,7 @@ table Screen | label: Str {
   rounds     | "Rounds"
 }
 
-view Page(
-  screen: Screen = :practice,
-  round: Text? = none,
-  edit hole: Int = 1,
-  edit from: Int? = none,
-) at "/" {
+view Page(screen: Screen = :practice, edit hole: Int = 1, edit from: Int? = none) at "/" {
   var is_starting_round = false
 
   <title>"{screen.label} · Where My Golf Strokes Go"</title>
@@ -52,7 +47,8 @@ view Page(
           :practice => <PracticeScreen/>
           :progress => <ProgressScreen/>
           :situations => <SituationsScreen from={edit @from}/>
-          :rounds => if round is some(id) {
+          // A parameter would take an empty id for none, and a restored round can have any id.
+          :rounds => if router.query("round") is some(id) {
             <RoundScreen id={id} hole_number={edit @hole}/>
           } else {
             <RoundsScreen/>

@@ -1,6 +1,7 @@
 import test_tabs { BrowserTab, css, open_tab, wait }
-import ../helpers { cells, open_diary }
+import ../helpers { cells, log, marks, open_diary }
 import ../rules/helpers as golf
+import ../rules/round { Round }
 
 with test_tabs
 
@@ -48,4 +49,38 @@ test "a saved round that can't be read is reported, and the others still show" {
   tab.reload()
   expect tab.is_visible("1 saved round couldn't be read, and so won't be counted.")
   expect cells(tab, 1) == ["Heath"]
+}
+
+test "an old backup adds what's missing, and undoes nothing, even from the sample" {
+  tab = open_diary([golf.round_of(["140t 2g in"])], "/?screen=rounds")
+  tab.click("Look at the sample season")
+  tab.click("Rounds")
+  lost = golf.round_of(["140t x"], day: 2)
+  restore_from(tab, backup.write([golf.round_of(["140t"]), lost, lost]).bytes)
+  expect tab.is_visible("Added 1 round.")
+  expect cells(tab, 3) == ["0 finished, 1 picked up, 8 to log", "1 finished, 8 to log"]
+}
+
+test "a backup mends a saved round that can't be read" {
+  tab = open_diary([golf.round_of([])], "/?screen=rounds")
+  tab.store_file("rounds/round-2", `{"id":`.bytes)
+  tab.reload()
+  expect tab.count(css("main > .alert")) == 1
+  restore_from(tab, backup.write([golf.round_of(["140t in"], day: 2)]).bytes)
+  tab.reload()
+  expect cells(tab, 1).size == 2 and tab.count(css("main > .alert")) == 0
+}
+
+test "a restored round can be opened and logged in, whatever its id" {
+  id = each("a&b=c #d", "a/b", "../é", "sample-1", "")
+  tab = open_tab("/?screen=rounds")
+  restore_from(tab, backup.write([Round { ..golf.round_of(["140t"]), id }]).bytes)
+  tab.reload()
+  tab.click("Heath")
+  log(tab, "2g in")
+  tab.click("Hole 2")
+  log(tab, "90t x")
+  wait(1s)
+  tab.reload()
+  expect marks(tab) == "2 ✕"
 }
