@@ -24,3 +24,12 @@ test "clicking and typing at random never breaks the page" {
   set_time_limit(120s)
   open_tab(each("/", "/?screen=rounds&round=sample-2")).run_random_steps(60)
 }
+
+test "the screen that she's on is marked, and named in the title" {
+  tab = open_tab("/")
+  for name in ["Progress", "Situations", "Rounds", "Practice"] {
+    tab.click(name)
+    expect tab.texts(css("nav [aria-current=page]")) == [name]
+    expect tab.title() == "{name} · Where My Golf Strokes Go"
+  }
+}

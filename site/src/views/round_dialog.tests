@@ -1,5 +1,5 @@
 import test_tabs { BrowserTab, css, open_tab, wait }
-import ../helpers { cells, marks, open_diary }
+import ../helpers { cells, log, marks, open_diary, start_round }
 import ../rules/helpers as golf
 
 with test_tabs
@@ -50,4 +50,39 @@ test "deleting one of the sample's rounds, and undoing that, saves nothing" {
   expect cells(tab, 1).size == 13
   tab.click("Undo")
   expect cells(tab, 1).size == 14 and tab.is_visible("This is a sample season.")
+}
+
+test "saving a round's details closes the dialog, and leaves eighteen holes as eighteen" {
+  tab = open_diary([golf.round_of(List.filled(10, "x"[..]))], "/?screen=rounds&round=round-1")
+  choose(tab, "Change its details")
+  expect tab.texts(css("dialog h2")) == ["Round details"]
+    and tab.count(css("dialog [role=alert]")) == 0
+  tab.click("Save")
+  expect tab.count(css("dialog")) == 0 and tab.count(css(".mark")) == 18
+}
+
+test "a round is cut to nine holes when the rest are blank" {
+  tab = open_tab("/")
+  start_round(tab, "Heath")
+  log(tab, "140t 2g in")
+  choose(tab, "Change its details")
+  tab.type("Holes", "9")
+  tab.click("Save")
+  expect tab.count(css(".mark")) == 9 and marks(tab) == "2"
+}
+
+test "canceling either dialog closes it, and changes nothing" {
+  tab = open_diary([golf.round_of([])], "/?screen=rounds&round=round-1")
+  choose(tab, "Change its details")
+  tab.type("Course", "Moor")
+  tab.click("Cancel")
+  expect tab.count(css("dialog")) == 0
+  tab.click("Log a round")
+  expect tab.texts(css("dialog h2")) == ["Log a round"] and tab.is_focused("Course")
+  expect tab.value("Holes") == "eighteen"
+  tab.type("Course", "Moor")
+  tab.click("Cancel")
+  expect tab.count(css("dialog")) == 0
+  tab.click("Rounds")
+  expect cells(tab, 1) == ["Heath"]
 }

@@ -52,3 +52,20 @@ test "the courses that she has played are offered" {
   tab.click(role(:option, "Heath"))
   expect tab.value("Course") == "Heath"
 }
+
+test "of two rounds on one day, the later is first, and its course is offered first" {
+  later = Round { ..golf.round_of(List.filled(8, bogey[..])), id: "round-1b", course: "Moor Heath" }
+  tab = open_diary([later, golf.round_of([])], "/?screen=rounds")
+  expect cells(tab, 1) == ["Moor Heath", "Heath"] and cells(tab, 3)[0] == "8 finished, 1 to log"
+  tab.click("Log a round")
+  tab.type("Course", "hea")
+  expect tab.texts(role(:option)).filter(it => it.contains("Heath")) == ["Moor Heath", "Heath"]
+}
+
+test "her oldest round can be reached when they don't fit on one page" {
+  rounds = List.filled_by(30, index => golf.round_of([], day: index + 1))
+  tab = open_diary(rounds, "/?screen=rounds")
+  expect not cells(tab, 2).has("Mar 1, 2026")
+  tab.click("Next page")
+  expect cells(tab, 2).last() == "Mar 1, 2026"
+}

@@ -1,0 +1,86 @@
+// Her own rounds are kept, and the sample never gets in among them.
+import json
+import test_tabs { BrowserTab, css, open_tab, wait }
+import ./helpers { cells, log, marks, open_diary }
+import ./rules/helpers as golf
+
+with test_tabs
+
+fn saved_round(tab: BrowserTab, id: Str) -> Round? {
+  json.try_decode<Round>((try tab.stored_file("rounds/{id}")).text())
+}
+
+test "a change to the sample shows, and is gone after a reload" {
+  tab = open_tab("/?screen=rounds&round=sample-1")
+  before = marks(tab)
+  tab.click("Reopen the hole")
+  expect marks(tab).starts_with("…")
+  wait(1s)
+  tab.reload()
+  expect marks(tab) == before and saved_round(tab, "sample-1") is none
+}
+
+test "the sample's hunch isn't saved as hers" {
+  tab = open_tab("/")
+  tab.type("What do you blame?", "Bunkers")
+  expect tab.value("What do you blame?") == "bunkers"
+  helpers.start_round(tab, "Heath")
+  tab.click("Practice")
+  expect tab.value("What do you blame?") == ""
+}
+
+test "a round that's started from the sample is her own, and takes nothing from it" {
+  tab = open_diary([golf.round_of([])], "/?screen=rounds")
+  tab.click("Look at the sample season")
+  expect tab.texts(css(".sample-notice p"))
+    == ["This is a sample season. Changes to it aren't saved."]
+  helpers.start_round(tab, "Gorse Hill")
+  expect tab.texts(css("h1")) == ["Gorse Hill"] and tab.count(css(".sample-notice, dialog")) == 0
+  expect tab.attribute("Distance to the hole", "placeholder") == "Distance to the hole"
+}
+
+test "with no diary, the sample invites her to log a round, and has nowhere to go back to" {
+  tab = open_tab("/?screen=rounds")
+  expect tab.has_text(css(".sample-notice"), "Log where each of your own shots started")
+  expect tab.count(css(".sample-notice button, .alert, a.end")) == 0
+}
+
+test "a par that she chose in the sample isn't copied to her own round" {
+  tab = open_tab("/?screen=rounds&round=sample-1")
+  tab.type("Par", "Par 6")
+  helpers.start_round(tab, "Gorse Hill")
+  expect tab.value("Par") == ""
+}
+
+test "Progress goes by the dates of her rounds, and not the order that they were saved in" {
+  played = [4, 1, 3, 2].map(day => Round {
+    ..golf.round_of(List.filled(6, "140t in"[..]), day: day),
+    id: "saved-{day % 4}",
+  })
+
+  tab = open_diary(played, "/?screen=progress")
+  expect tab.texts(css("article:last-child text"))[3..] == ["Mar 1, 2026", "Mar 4, 2026"]
+}
+
+test "two tabs log different rounds at the same time, and both are kept" {
+  first =
+    open_diary([golf.round_of([]), golf.round_of([], day: 2)], "/?screen=rounds&round=round-1")
+  second = open_tab("/?screen=rounds&round=round-2")
+  log(first, "140t+1")
+  log(second, "380t")
+  log(first, "9g in")
+  log(second, "90f x")
+  wait(1s)
+  expect saved_round(first, "round-1") == golf.round_of(["140t+1 9g in"])
+  expect saved_round(first, "round-2") == golf.round_of(["380t 90f x"], day: 2)
+}
+
+test "a hole that she picked up on in one tab can't be finished from another" {
+  first = open_diary([golf.round_of(["140t"])], "/?screen=rounds&round=round-1")
+  second = open_tab("/?screen=rounds&round=round-1")
+  second.type("Distance to the hole", "9g in")
+  first.click("I picked up")
+  wait(1s)
+  expect marks(second) == "✕" and second.count(css(".shot-form")) == 0
+  expect saved_round(second, "round-1") == golf.round_of(["140t x"])
+}
