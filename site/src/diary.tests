@@ -84,3 +84,10 @@ test "a hole that she picked up on in one tab can't be finished from another" {
   expect marks(second) == "✕" and second.count(css(".shot-form")) == 0
   expect saved_round(second, "round-1") == golf.round_of(["140t x"])
 }
+
+test "the sample's courses aren't offered as hers" {
+  tab = open_tab("/")
+  tab.click("Log a round")
+  tab.type("Course", "Gorse")
+  expect tab.count(css("dialog [role=option]")) == 0
+}
