@@ -98,3 +98,16 @@ test "another golfer's figures don't fit her scores" {
   (hers, other) = ([round_of([green_hit])], [round_of([green_missed])])
   expect fits_scores(Game(hers).yardstick, hers) and not fits_scores(Game(other).yardstick, hers)
 }
+
+test "a blank round isn't dealt to a pile, and a round of one hole counts toward the 54" {
+  wild = round_of(List.filled(8, green_missed[..]) + [green_hit])
+  spaced = List.filled(6, wild).flat_map(round => [round, round_of([])])
+  expect confidence(spaced, :approach, 20) == :consistent
+
+  short = [round_of(List.filled(8, green_missed[..])), round_of([green_hit])]
+  expect confidence(List.filled(5, wild) + short, :approach, 20) == :consistent
+}
+
+test "where no miss is known to cost anything, no situation is named as the costliest" {
+  expect Game([round_of([green_hit])]).opportunities(20).all(it => it.focus is none)
+}

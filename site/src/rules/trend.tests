@@ -41,3 +41,30 @@ test "only the latest twenty rounds of six holes or more are compared" {
   ).is_empty()
   expect trend_in(:putting, [9] + List.filled(20, 0)).by_round == List.filled(20, Strokes.units(0))
 }
+
+test "a round of just six holes is compared" {
+  expect comparable([round_of(List.filled(6, "140t in"[..]))]).size == 1
+}
+
+// Shots over 18 holes whose gains, in hundredths, are alternately over and under `mean`.
+fn spell(shots: Int, mean: Int, spread: Int) -> Spell {
+  gains = List.filled_by(
+    shots,
+    shot => Strokes.units(mean + if shot % 2 == 0 { spread } else { -spread }),
+  )
+  Spell { gains, holes: 18 }
+}
+
+test "a change needs ten shots in each half, twice its standard error and a quarter of a stroke" {
+  expect judge(spell(9, 0, 0), spell(10, 100, 0)) == :too_few
+  expect judge(spell(10, 0, 0), spell(9, 100, 0)) == :too_few
+
+  // Each half's variance is 10, so twice the standard error is 8.94.
+  expect judge(spell(10, 0, 100), spell(10, 89, 100)) == :steady
+  expect judge(spell(10, 0, 100), spell(10, 90, 100)) == :improving
+  expect judge(spell(10, 0, 100), spell(10, -90, 100)) == :slipping
+
+  // With no spread, these are changes of 0.2 and 0.3.
+  expect judge(spell(10, 0, 0), spell(10, 2, 0)) == :steady
+  expect judge(spell(10, 0, 0), spell(10, 3, 0)) == :improving
+}
