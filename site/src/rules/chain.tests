@@ -1,4 +1,4 @@
-import ./helpers { AnyHole, diary_of, is_near, place, round_of, rounds_of }
+import ./helpers { AnyHole, WildHole, diary_of, is_near, place, round_of, rounds_of }
 import ./hole { Hole }
 import ./situation { situation_of }
 
@@ -108,9 +108,10 @@ test "the forecast matches a slow model, and is never under one stroke" (holes: 
   }
 }
 
-type FewHoles = List<Hole> where it.size <= 12
+type FewHoles = List<WildHole> where it.size <= 12
 
-test "the forecast matches the slow model for any shots, penalties and endings" (holes: FewHoles) {
+test "the forecast matches the slow model for any shots, penalties and endings" (wild: FewHoles) {
+  holes = wild.map(it => it.logged())
   rounds = diary_of(holes)
   (forecast, expected) = (learn(rounds).forecast(), slow_forecast(rounds))
   for situation in all_situations {
@@ -119,12 +120,14 @@ test "the forecast matches the slow model for any shots, penalties and endings" 
   }
 }
 
-test "the holes that she didn't finish have no say in the guesses' scale" (holes: List<Hole>) {
+test "the holes that she didn't finish have no say in the guesses' scale" (wild: List<WildHole>) {
+  holes = wild.map(it => it.logged())
   finished = holes.filter(hole => hole.ending == :holed)
   expect learn(diary_of(holes)).guess_scale == learn(diary_of(finished)).guess_scale
 }
 
-test "the map shows a ball going in once for each finished hole" (holes: List<Hole>) {
+test "the map shows a ball going in once for each finished hole" (wild: List<WildHole>) {
+  holes = wild.map(it => it.logged())
   chain = learn(diary_of(holes))
   leads = all_situations.flat_map(situation => chain.leads_from(situation))
   expect leads.filter(lead => lead.to == :holed).sum(lead => lead.shots)

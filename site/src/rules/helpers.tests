@@ -1,7 +1,8 @@
 import time { Date }
-import ./hole { Hole }
+import ./hole { Ending, Hole }
 import ./round { CardHole, Round }
 import ./shorthand
+import ./shot { Shot }
 import ./situation { Situation, situation_of }
 
 pub fn hole_of(line: Str) -> Hole {
@@ -54,7 +55,21 @@ pub fn rounds_of(holes: [AnyHole]) -> List<Round> {
   rounds
 }
 
-// Nine-hole rounds of these holes, which may have any shots and any ending.
+// Any shots at all, and any ending. They're logged as she would log them, since a Hole that's
+// generated under `stet test --js` may break its type's claim.
+pub data WildHole { shots: List<Shot>, ending: Ending }
+
+pub fn WildHole.logged(self) -> Hole {
+  var hole = Hole()
+  for shot in @shots { _ = hole.apply(:add(shot)) }
+  if @ending != :open {
+    _ = hole.apply(if @ending == :holed { :hole_out } else { :abandon })
+  }
+
+  hole
+}
+
+// Nine-hole rounds of these holes.
 pub fn diary_of(holes: [Hole]) -> List<Round> {
   var rounds = List<Round>()
   for chunk in holes.chunks(9) {

@@ -1,5 +1,5 @@
 import ./hole { Hole }
-import ./helpers { AnyHole, diary_of, hole_of, is_near, place, round_of, rounds_of }
+import ./helpers { AnyHole, WildHole, diary_of, hole_of, is_near, place, round_of, rounds_of }
 
 const green_hit = "140t 15g 2g in"
 const green_missed = "140t 15r 15g 2g in"
@@ -71,13 +71,9 @@ test "no figure depends on the last shot of an unfinished hole, or on picking up
 }
 
 // Making a Game panics if what's learned is under one stroke, or doesn't fit her scores.
-test "whatever she has logged, what's learned passes its checks" (holes: List<Hole>) {
-  var finished = copy holes
-  for edit hole in finished {
-    _ = hole.apply(:reopen)
-    _ = hole.apply(:hole_out)
-  }
-
+test "whatever she has logged, what's learned passes its checks" (wild: List<WildHole>) {
+  holes = wild.map(it => it.logged())
+  finished = wild.map(it => WildHole { ..it, ending: :holed }.logged())
   for diary in [diary_of(holes), diary_of(finished)] {
     game = Game(diary)
     expect game.holes_played() == 0 or game.usual_round() >= 18.00
