@@ -1,0 +1,94 @@
+#!/usr/bin/env python3
+"""While the browser refuses to read her diary, the page says so, and saves nothing over it."""
+import json
+import sys
+
+sys.dont_write_bytecode = True
+from lib.chromium import Browser, Tab
+
+NOTICE = "Your diary couldn't be read"
+HEATH = "?screen=rounds&round=heath"
+
+# Reads fail while the tab's session has `refuse`, and writes go on working. It also counts the
+# writes that have begun and ended.
+FLAKY = """{
+    const transaction = IDBDatabase.prototype.transaction
+    const count = name => sessionStorage[name] = Number(sessionStorage[name] ?? 0) + 1
+    IDBDatabase.prototype.transaction = function (stores, mode, ...rest) {
+        const isWrite = mode == 'readwrite'
+        if (!isWrite && sessionStorage.refuse) throw new DOMException('Refused', 'UnknownError')
+        const begun = transaction.call(this, stores, mode, ...rest)
+        if (isWrite) {
+            count('begun')
+            begun.addEventListener('complete', () => count('saved'))
+        }
+        return begun
+    }
+}"""
+
+
+def backup(finished):
+    """A backup of one round at Heath, whose first holes are finished."""
+    ace = {"play": {"shots": [{"surface": "tee", "distance": 140}], "ending": "holed"}}
+    holes = [ace] * finished + [{}] * (9 - finished)
+    heath = {"id": "heath", "course": "Heath", "date": "2026-03-01", "holes": holes}
+    return json.dumps({"golf_rounds": [heath]})
+
+
+def save_diary(browser):
+    tab = Tab(browser, "?screen=rounds", FLAKY)
+    tab.choose_file(backup(finished=2))
+    tab.wait_until("sessionStorage.saved > 0")
+    tab.close()
+
+
+def log(tab, line):
+    tab.type("#distance", line)
+    tab.click("Add shot")
+
+
+def refused_as_it_opens(browser, address):
+    tab = Tab(browser, address, FLAKY)
+    tab.run("sessionStorage.refuse = true")
+    tab.load(lambda: tab.call("Page.reload"))
+    return tab
+
+
+def refused_after_another_tab_saves(browser, address):
+    tab = Tab(browser, address, FLAKY)
+    tab.run("sessionStorage.refuse = true")
+    other = Tab(browser, f"{HEATH}&hole=9", FLAKY)
+    log(other, "140t")
+    other.wait_until("sessionStorage.saved > 0")
+    other.close()
+    return tab
+
+
+def test_an_old_backup_isnt_restored_over_rounds_that_cant_be_seen(browser):
+    tab = refused_as_it_opens(browser, "?screen=rounds")
+    assert NOTICE in tab.text() and "This is a sample" not in tab.text(), tab.text()
+
+    tab.click("Look at the sample season")
+    tab.wait_for_text("Restore a backup")
+    tab.choose_file(backup(finished=0))
+    tab.wait_for_text("Nothing was changed.")
+
+    tab.click("Back to my diary")
+    tab.wait_for_text("Try again")
+    tab.run("delete sessionStorage.refuse")
+    tab.load(lambda: tab.run("setTimeout(() => document.querySelector('main button').click(), 100)"))
+    tab.wait_for_text("2 finished, 7 to log")
+
+
+def test_a_tab_that_missed_a_save_cant_log_over_it(browser):
+    tab = refused_after_another_tab_saves(browser, f"{HEATH}&hole=3")
+    tab.wait_for_text(NOTICE)
+    assert tab.run("document.querySelector('#distance') == null")
+
+
+for name, test in list(globals().items()):
+    if name.startswith("test_"):
+        print(name, flush=True)
+        with Browser() as browser:
+            save_diary(browser)
+            test(browser)
