@@ -1,6 +1,7 @@
 #!/usr/bin/env python3
 """While the browser refuses to read her diary, the page says so, and saves nothing over it."""
 import json
+import random
 import sys
 
 sys.dont_write_bytecode = True
@@ -84,6 +85,42 @@ def test_a_tab_that_missed_a_save_cant_log_over_it(browser):
     tab = refused_after_another_tab_saves(browser, f"{HEATH}&hole=3")
     tab.wait_for_text(NOTICE)
     assert tab.run("document.querySelector('#distance') == null")
+
+
+# Each control that can be used. A dialog hides those behind it, and "Try again" is tested above.
+CONTROLS = """[...(document.querySelector('dialog[open]') ?? document)
+    .querySelectorAll('a, button, [role=menuitem], input[type=file], #distance')]
+    .filter(it => !it.disabled && it.innerText.trim() != 'Try again')
+    .filter(it => it.type == 'file' || it.checkVisibility())"""
+
+
+def use_a_control(tab, draw):
+    # A kind is drawn first, or the scorecard and the map would get most of the presses.
+    kinds = tab.run(f"{CONTROLS}.map(it => it.type == 'file' ? 'file' : it.id == 'distance' ? 'line'"
+                    " : it.closest('nav, .scorecard, .map, table, ol')?.tagName ?? it.innerText)")
+    kind = draw.choice(sorted(set(kinds)))
+    if kind == "file":
+        tab.choose_file(backup(finished=0))
+    elif kind == "line":
+        log(tab, "140t 2g in")
+    else:
+        position = draw.choice([at for at, other in enumerate(kinds) if other == kind])
+        tab.run(f"{CONTROLS}[{position}]?.click()")
+    tab.run("new Promise(done => setTimeout(done, 20))")
+
+
+def test_whatever_she_does_she_is_told_and_nothing_is_saved(browser):
+    browser.call("Browser.setDownloadBehavior", behavior="deny")
+    draw = random.Random(1)
+    for refused in [refused_as_it_opens, refused_after_another_tab_saves]:
+        for address in ["", "?screen=progress", "?screen=situations", "?screen=rounds", HEATH]:
+            tab = refused(browser, address)
+            tab.wait_for_text(NOTICE)
+            for _ in range(30):
+                use_a_control(tab, draw)
+                assert NOTICE in tab.text(), tab.text()
+                assert tab.run("sessionStorage.begun") is None, f"It has saved. {tab.text()}"
+            tab.close()
 
 
 for name, test in list(globals().items()):
