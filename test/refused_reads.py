@@ -85,6 +85,7 @@ def test_a_tab_that_missed_a_save_cant_log_over_it(browser):
     tab = refused_after_another_tab_saves(browser, f"{HEATH}&hole=3")
     tab.wait_for_text(NOTICE)
     assert tab.run("document.querySelector('#distance') == null")
+    assert "Download what this tab has" in tab.text()
 
 
 # Each control that can be used. A dialog hides those behind it, and "Try again" is tested above.

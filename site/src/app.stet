@@ -5,6 +5,7 @@ import router
 import widgets/toasts { ToastList }
 import widgets/tooltips { Tooltips }
 import ./diary
+import ./views/backup_section
 import ./views/practice_screen { PracticeScreen }
 import ./views/progress_screen { ProgressScreen }
 import ./views/round_dialog { RoundDialog }
@@ -30,13 +31,18 @@ view Page(screen: Screen = :practice, edit hole: Int = 1, edit from: Int? = none
       </a>
       <Navigation current={screen}/>
       <div class="row">
-        <button class="primary" on.click={@is_starting_round = true}>
+        <button
+          class="primary"
+          disabled={diary.is_unavailable}
+          on.click={@is_starting_round = true}
+        >
           <Icon name={icons.plus}/>"Log a round"
         </button>
       </div>
     </header>
     <main class="flow" aria-busy={diary.is_loading}>
-      if not diary.is_loading {
+      if diary.is_unavailable { <UnavailableNotice/> }
+      if diary.can_be_shown {
         if diary.unreadable_count > 0 {
           <p class="alert warning">
             "{diary.unreadable_count.with_noun("saved round", "saved rounds")} couldn't be read, and so won't be counted."
@@ -86,16 +92,35 @@ view Navigation(current: Screen) {
   </nav>
 }
 
+view UnavailableNotice() {
+  <div class="alert warning stack" role="alert">
+    <p>
+      <strong>"Your diary couldn't be read."</strong>
+      " This browser refused to open it, so nothing can be logged or restored for now."
+    </p>
+    <div class="row">
+      <button on.click={Nav.reload()}>"Try again"</button>
+      // These may include changes that the browser wouldn't save either.
+      if not diary.own_rounds.is_empty() {
+        <button on.click={backup_section.download()}>"Download what this tab has"</button>
+      }
+      if not diary.is_sample {
+        <button on.click={diary.show_sample(true)}>"Look at the sample season"</button>
+      }
+    </div>
+  </div>
+}
+
 view SampleNotice() {
   <aside class="sample-notice">
     <p>
       <strong>"This is a sample season."</strong>
       " Changes to it aren't saved."
-      if diary.own_rounds.is_empty() {
+      if diary.is_empty {
         " Log where each of your own shots started, and the page learns your game instead."
       }
     </p>
-    if not diary.own_rounds.is_empty() {
+    if not diary.is_empty {
       <button class="small" on.click={diary.show_sample(false)}>"Back to my diary"</button>
     }
   </aside>

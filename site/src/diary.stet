@@ -18,9 +18,18 @@ var samples = Map.of(sample.sample_season(), round => (round.id, round))
 var is_sample_chosen = false
 
 pub live is_loading = @saved.is_loading
+
+// The browser refused the latest read, so `own_rounds` may lack rounds, or have old copies of them.
+pub live is_unavailable = @saved.is_unavailable
+
 pub live unreadable_count = @saved.unreadable.size
 pub live own_rounds = in_order(@saved.all.values())
-pub live is_sample = @is_sample_chosen or @saved.all.is_empty()
+pub live is_empty = not @is_unavailable and @saved.all.is_empty()
+pub live is_sample = @is_sample_chosen or @is_empty
+
+// No screen is drawn from a diary that may be out of date, or a change there could be saved over
+// something newer.
+pub live can_be_shown = not @is_loading and (@is_sample or not @is_unavailable)
 
 // The rounds that the page is showing, oldest first.
 pub live rounds = if @is_sample { in_order(@samples.values()) } else { @own_rounds }
@@ -89,8 +98,10 @@ pub action delete_round(round: Round) {
   }
 }
 
-// Returns how many rounds were added.
-pub fn restore(backed_up: [Round]) -> Int {
+// Returns how many rounds were added, or none if there's no telling which are missing.
+pub fn restore(backed_up: [Round]) -> Int? {
+  if @is_unavailable { return none }
+
   missing = backup.missing_rounds(backed_up, @own_rounds)
   for round in missing { @saved.set(round.id, round) }
   @is_sample_chosen = false

@@ -1,4 +1,3 @@
-import ./hole { Hole }
 import ./helpers { AnyHole, WildHole, diary_of, hole_of, is_near, place, round_of, rounds_of }
 
 const green_hit = "140t 15g 2g in"

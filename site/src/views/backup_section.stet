@@ -18,7 +18,14 @@ action restore(file: File) {
     return
   }
 
-  added = diary.restore(rounds)
+  added = diary.restore(rounds) else {
+    toasts.show(
+      "A backup has to wait until your diary can be read. Nothing was changed.",
+      kind: :error,
+    )
+    return
+  }
+
   toasts.show(
     if added == 0 {
       "That backup has no rounds that you don't."
@@ -28,7 +35,7 @@ action restore(file: File) {
   )
 }
 
-fn download() {
+pub fn download() {
   Files.download(File([backup.write(diary.own_rounds)], "golf-diary.json"))
 }
 
