@@ -86,3 +86,13 @@ test "canceling either dialog closes it, and changes nothing" {
   tab.click("Rounds")
   expect cells(tab, 1) == ["Heath"]
 }
+
+test "going Back with a round's details open doesn't give them to the round before" {
+  tab = open_diary([golf.round_of(["140t 2g in"])], "/?screen=rounds&round=round-1")
+  start_round(tab, "Moor")
+  choose(tab, "Change its details")
+  tab.back()
+  if tab.count(css("dialog")) > 0 { tab.click("Save") }
+  tab.click("Rounds")
+  expect cells(tab, 1) == ["Moor", "Heath"] and cells(tab, 2) == ["Mar 1, 2027", "Mar 1, 2026"]
+}
