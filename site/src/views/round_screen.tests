@@ -203,3 +203,33 @@ test "on any phone, whatever she enters leaves the controls in full view" {
     expect hidden_controls(tab) == []
   }
 }
+
+type Unfinished = line | mistake | surface | correction | shot_menu | round_menu | details
+
+fn begin(tab: BrowserTab, work: Unfinished) {
+  match work {
+    :line => tab.type("Distance to the hole", "9g in")
+    :mistake => log(tab, "14q")
+    :surface => tab.click("Sand")
+    :correction => tab.type("Distance of shot 1", "150")
+    :shot_menu => tab.click("More for shot 1")
+    :round_menu => tab.click("More for this round")
+    :details => {
+      tab.click("More for this round")
+      tab.click("Change its details")
+    }
+  }
+}
+
+test "whatever she leaves unfinished on one round, the next looks as if it were freshly opened" {
+  set_time_limit(120s)
+  tab = open_diary([golf.round_of(["140t"])], "/?screen=rounds&round=round-1")
+  start_round(tab, "Moor")
+  log(tab, "140t")
+  is_forward = each(false, true)
+  if is_forward { tab.back() }
+  begin(tab, Unfinished.all[each(0..Unfinished.all.size)])
+  if is_forward { tab.forward() } else { tab.back() }
+  wait(1s)
+  expect tab.screen() == open_tab(tab.address()).screen()
+}
