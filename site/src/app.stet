@@ -55,7 +55,7 @@ view Page(screen: Screen = :practice, edit hole: Int = 1, edit from: Int? = none
           :situations => <SituationsScreen from={edit @from}/>
           // A parameter would take an empty id for none, and a restored round can have any id.
           :rounds => if router.query("round") is some(id) {
-            <RoundScreen id={id} hole_number={edit @hole}/>
+            <RoundScreen key={id} id={id} hole_number={edit @hole}/>
           } else {
             <RoundsScreen/>
           }

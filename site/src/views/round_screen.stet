@@ -20,12 +20,7 @@ pub view RoundScreen(id: Str, edit hole_number: Int) {
     position = @hole_number.clamp(1, round.holes.size) - 1
     <Heading round={round}/>
     <Scorecard round={round} selected={position} on.select={@hole_number = value + 1}/>
-    <HolePanel
-      key={(round.id, position)}
-      round={round}
-      position={position}
-      on.move={@hole_number = value + 1}
-    />
+    <HolePanel key={position} round={round} position={position} on.move={@hole_number = value + 1}/>
     if count_played(round) > 0 { <RoundGains round={round}/> }
   } else {
     <div class="empty">
