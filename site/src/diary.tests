@@ -91,3 +91,14 @@ test "the sample's courses aren't offered as hers" {
   tab.type("Course", "Gorse")
   expect tab.count(css("dialog [role=option]")) == 0
 }
+
+test "going Back from the sample to her own round doesn't say that it may have been deleted" {
+  tab = open_diary([golf.round_of(["140t in"])], "/?screen=rounds&round=round-1")
+  tab.click("Rounds")
+  tab.click("Look at the sample season")
+  tab.back()
+  tab.back()
+  expect tab.texts(css("h1")) == ["That round is in your own diary"]
+  tab.click("Back to my diary")
+  expect tab.texts(css("h1")) == ["Heath"] and marks(tab) == "1"
+}
