@@ -102,3 +102,17 @@ test "going Back from the sample to her own round doesn't say that it may have b
   tab.click("Back to my diary")
   expect tab.texts(css("h1")) == ["Heath"] and marks(tab) == "1"
 }
+
+test "a round is said to be missing only if it has gone, whichever season is showing" {
+  id = each("round-1", "sample-1", "gone")
+  tab = open_diary([golf.round_of([])], "/?screen=rounds&round={id}")
+  tab.click("Rounds")
+  if each(false, true) {
+    tab.click("Look at the sample season")
+    tab.back()
+  }
+
+  tab.back()
+  expect tab.address().ends_with(id)
+  expect (tab.texts(css("h1")) == ["That round isn't here"]) == (id == "gone")
+}
