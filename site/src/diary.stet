@@ -50,6 +50,9 @@ pub fn find(id: Str) -> Round? {
   if @is_sample { @samples.get(id) } else { @saved.all.get(id) }
 }
 
+// Whether her diary or the sample has this round, whichever of them is showing.
+pub fn exists(id: Str) -> Bool { @saved.all.has(id) or @samples.has(id) }
+
 // Does nothing if the round has gone, as it may have in another tab.
 pub fn change_round<E>(id: Str, change: fn(edit Round) fails E) fails E {
   if not @is_sample {

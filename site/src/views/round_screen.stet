@@ -22,6 +22,16 @@ pub view RoundScreen(id: Str, edit hole_number: Int) {
     <Scorecard round={round} selected={position} on.select={@hole_number = value + 1}/>
     <HolePanel key={position} round={round} position={position} on.move={@hole_number = value + 1}/>
     if count_played(round) > 0 { <RoundGains round={round}/> }
+  } else if diary.exists(id) {
+    <div class="empty">
+      if diary.is_sample {
+        <h1>"That round is in your own diary"</h1>
+        <p>"Go back to your diary to see it."</p>
+      } else {
+        <h1>"That round is from the sample season"</h1>
+        <a class="button" href="?screen=rounds">"See your rounds"</a>
+      }
+    </div>
   } else {
     <div class="empty">
       <h1>"That round isn't here"</h1>
