@@ -1,5 +1,6 @@
-import test_tabs { css, open_tab }
+import test_tabs { css, open_tab, role, wait }
 import ../helpers { open_diary }
+import ../rules/area { Area }
 import ../rules/helpers as golf
 
 with test_tabs
@@ -73,4 +74,28 @@ test "a golfer who starts three-putting is told that she's slipping" {
   expect tab.texts(css("h1")) == ["Slipping: putting."]
   expect tab.texts(css(".badge.danger")) == ["Slipping"]
   expect tab.texts(css(".change"))[5] == "−18.00 a round, from +8.46 to −9.54"
+}
+
+test "the keyboard finds out each dot's round and figure, with one stop for each chart" {
+  (poor, good) = ("140t 15g 5g 2g in", "140t 15g 2g in")
+  rounds = [nine_holes(poor, 1), nine_holes(poor, 3), nine_holes(good, 7), nine_holes(good, 9)]
+  tab = open_diary(rounds, "/?screen=progress")
+  tab.focus("Log a round")
+  for _ in Area.all { tab.press("tab") }
+
+  var told = List<Text>()
+  for key in ["left", "right", "right", "right", "right", "left"] {
+    tab.press(key)
+    wait(1s)
+    told.extend(tab.texts(role(:tooltip)))
+  }
+
+  expect told == [
+    "Heath, Mar 1, 2026: −9.54",
+    "Heath, Mar 3, 2026: −9.54",
+    "Heath, Mar 7, 2026: +8.46",
+    "Heath, Mar 9, 2026: +8.46",
+    "Heath, Mar 9, 2026: +8.46",
+    "Heath, Mar 7, 2026: +8.46",
+  ]
 }
