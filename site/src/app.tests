@@ -33,3 +33,14 @@ test "the screen that she's on is marked, and named in the title" {
     expect tab.title() == "{name} · Where My Golf Strokes Go"
   }
 }
+
+test "whatever a mouse is told by resting on something, the keyboard can be told too" {
+  set_time_limit(120s)
+  tab = open_tab(
+    "/?screen={each("practice", "progress", "situations", "rounds", "rounds&round=sample-1")}"
+  )
+  if tab.is_visible(css(".hole")) { tab.click("Reopen the hole") }
+
+  // A title is never shown for the focus, and a tip is only if its element can take it.
+  expect tab.count(css("main [title], main [data-tip]:not(a, button, [tabindex])")) == 0
+}
