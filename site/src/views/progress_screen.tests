@@ -91,10 +91,10 @@ test "the keyboard finds out each dot's round and figure, with one stop for each
   }
 
   expect told == [
+    "Heath, Mar 9, 2026: +8.46",
     "Heath, Mar 1, 2026: −9.54",
     "Heath, Mar 3, 2026: −9.54",
     "Heath, Mar 7, 2026: +8.46",
-    "Heath, Mar 9, 2026: +8.46",
     "Heath, Mar 9, 2026: +8.46",
     "Heath, Mar 7, 2026: +8.46",
   ]

@@ -72,6 +72,8 @@ view Gain(gain: Strokes?) {
   if gain is some(known) {
     <strong class="gained {tone(known)}">{signed(known)}</strong>
   } else {
-    <span class="gained muted" title="It isn't known where this shot ended.">"–"</span>
+    <span class="gained muted" tabindex="0" data-tip="It isn't known where this shot ended.">
+      "–"
+    </span>
   }
 }

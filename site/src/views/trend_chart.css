@@ -6,6 +6,6 @@ svg { display: block; width: 100%; --trend: var(--foreground); }
 .average { stroke: var(--muted-foreground); stroke-width: 3; stroke-linecap: round; }
 .recent { stroke: var(--trend); }
 circle { fill: var(--trend); fill-opacity: 0.45; stroke: transparent; stroke-width: 10; }
-circle:hover { fill-opacity: 1; }
+circle:hover, circle:focus { fill-opacity: 1; }
 text { fill: var(--muted-foreground); font-size: 11px; }
 .tick { text-anchor: end; }

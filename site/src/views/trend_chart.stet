@@ -12,13 +12,23 @@ const half_height = 60.0
 
 // `limit` is the number of strokes at the top of the chart.
 pub view TrendChart(trend: Trend, rounds: List<Round>, limit: Int) {
+  // Tab stops at one dot in each chart, and the arrow keys go to the others.
+  var reached = 0
+
+  fn dot_id(position: Int) -> HtmlName { "dot-{trend.area.name}-{position}" }
+
+  fn move_to(position: Int) {
+    @reached = position.floor_mod(rounds.size)
+    Window.focus(dot_id(@reached))
+  }
+
   slot = (right - left) / F64(rounds.size)
   divide = left + slot * F64(count_earlier(rounds.size))
   (earlier, recent) = (height(trend.earlier, limit), height(trend.recent, limit))
 
   <svg
     viewBox="0 0 320 162"
-    role="img"
+    role="group"
     aria-label="Strokes gained in each round: {trend.by_round.map(tenths).join(", ")}"
     data-verdict={trend.verdict.name}
   >
@@ -31,11 +41,18 @@ pub view TrendChart(trend: Trend, rounds: List<Round>, limit: Int) {
     <path class="average recent" d="M{divide + 4.0} {recent}H{right - 4.0}"/>
     for position, round in rounds key round.id {
       gained = trend.by_round[position]
+      told = "{round.course}, {locale.date(round.date)}: {signed(gained)}"
       <circle
+        id={dot_id(position)}
         cx={left + slot * (F64(position) + 0.5)}
         cy={height(gained, limit)}
         r="4"
-        data-tip="{round.course}, {locale.date(round.date)}: {signed(gained)}"
+        role="img"
+        aria-label={told}
+        data-tip={told}
+        tabindex={if position == min(@reached, rounds.size - 1) { 0 } else { -1 }}
+        on.keydown.left.prevent={move_to(position - 1)}
+        on.keydown.right.prevent={move_to(position + 1)}
       />
     }
     <text x={left} y="157">{locale.date(rounds[0].date)}</text>
