@@ -115,3 +115,19 @@ test "the sample's figures are its own" {
   tab = open_tab("/")
   expect tab.texts(css(".stats dd"))[2] == "14" and tab.has_text(css(".confidence"), "It holds up")
 }
+
+test "what's said of a miss is true of the shots that are counted as misses" {
+  // Only the drive of 130 yards is one. The drive of 5 yards gets into the next band, another finds
+  // the green, and nobody knows where the one with a penalty ended.
+  tab = open_diary([golf.round_of(["600t 470f x", "335t 330f x", "250t 30g x", "380t+1 x"])])
+  driving = css(".ranking li", showing: "Tee shots on holes over 200 yards")
+  expect tab.has_text(driving, "You've missed 1 of 3")
+  expect tab.has_text(
+    driving,
+    "A miss is a drive that finds neither fairway nor green, or doesn't reach a nearer band of distances.",
+  )
+  expect tab.has_text(
+    css("main"),
+    "A penalty counts as a miss, unless it's on the last shot of an unfinished hole.",
+  )
+}
