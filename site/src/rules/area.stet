@@ -25,8 +25,8 @@ pub fn area_of(situation: Situation) -> Area {
 
 // This puts `is_miss` in words. Any shot that costs a penalty is a miss too.
 pub table describe_miss(area: Area) -> Str {
-  :driving    => "a drive that ends off the fairway, or barely moves"
-  :long_game  => "a long shot that finds neither fairway nor green, or barely moves"
+  :driving    => "a drive that finds neither fairway nor green, or doesn't reach a nearer band of distances"
+  :long_game  => "a long shot that finds neither fairway nor green, or doesn't reach a nearer band of distances"
   :approach   => "an approach that ends off the green"
   :short_game => "a chip that isn't on the green within 10 feet, or 20 feet from beyond 20 yards"
   :bunkers    => "a bunker shot that doesn't leave a putt of 20 feet or less"
