@@ -44,3 +44,8 @@ test "the strokes on finished holes show once there's one, even with none left t
   expect open_round(["140t+1 9g in"] + List.filled(8, "140t x"[..])).texts(css(".round-score"))
     == ["No score. 3 strokes on 1 finished hole."]
 }
+
+test "a hole in one is one stroke" {
+  expect open_round(["140t in"]).texts(css(".round-score"))
+    == ["No score. 1 stroke on 1 finished hole."]
+}
