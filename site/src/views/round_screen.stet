@@ -52,7 +52,7 @@ view Heading(round: Round) {
         if round.score() is some(score) {
           <strong>"{score}"</strong> " {against_par(round.over_par())}"
         } else if round.count_finished() > 0 {
-          "No score. {round.finished_strokes()} strokes on {round.count_finished().with_noun("finished hole", "finished holes")}."
+          "No score. {round.finished_strokes().with_noun("stroke", "strokes")} on {round.count_finished().with_noun("finished hole", "finished holes")}."
         }
       </p>
       <RoundMenu round={round}/>
