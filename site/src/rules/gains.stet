@@ -48,6 +48,9 @@ pub fn Yardstick.gain(self, step: Step) -> Strokes {
 
 // A hole's expected score is what she usually needs from where its first shot started.
 pub fn Yardstick.expected(self, hole: Hole) -> Strokes? {
+  claim (result is none) == hole.shots.is_empty()
+  claim if result is some(expected) { expected == @from(situation_of(hole.shots[0])) }
+
   @from(situation_of(try hole.shots.first()))
 }
 

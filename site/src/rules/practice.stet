@@ -38,6 +38,9 @@ pub type Game {
 }
 
 pub fn Game.new(rounds: [Round]) -> Game {
+  // It's learned from these rounds as they are, so what's proved of `learn` is true of the page.
+  claim identical(result.chain, chain.learn(rounds))
+
   // If she has finished every hole that has a shot, her usual round is what she really averages.
   claim if is_all_finished(rounds) and holes_in(rounds) > 0 {
     result.usual_round().units == 100 * 18 * strokes_in(rounds) / holes_in(rounds)
