@@ -88,6 +88,16 @@ def test_a_tab_that_missed_a_save_cant_log_over_it(browser):
     assert "Download what this tab has" in tab.text()
 
 
+def test_no_screen_is_drawn_before_the_diary_is_read(browser):
+    never_opens = "if (sessionStorage.hang) indexedDB.open = () => new EventTarget()"
+    tab = Tab(browser, "?screen=rounds", never_opens)
+    tab.wait_for_text("Restore a backup")
+    tab.run("sessionStorage.hang = true")
+    tab.call("Page.reload")
+    tab.wait_until("!!document.querySelector('main[aria-busy=true]') && indexedDB.hasOwnProperty('open')")
+    assert tab.run("document.querySelector('main').children.length") == 0, tab.text()
+
+
 # Each control that can be used. A dialog hides those behind it, and "Try again" is tested above.
 CONTROLS = """[...(document.querySelector('dialog[open]') ?? document)
     .querySelectorAll('a, button, [role=menuitem], input[type=file], #distance')]
