@@ -7,7 +7,7 @@ Backup is Json
 
 pub fn write(rounds: [Round]) -> Text { json.encode(Backup { golf_rounds: rounds }) }
 
-// None if any part of it is damaged, or breaks a rule of the diary.
+// None if any part of it can't be read, or breaks a rule of the diary.
 pub fn read(text: Str) -> List<Round>? { json.try_decode<Backup>(text)?.golf_rounds }
 
 pub proof fn reads_back(rounds: [Round]) { claim read(write(rounds)) == rounds }
