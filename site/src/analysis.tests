@@ -1,5 +1,5 @@
 // Every screen has to agree with the scores that she can check for herself.
-import test_tabs { BrowserTab, css }
+import test_tabs { BrowserTab, css, wait }
 import ./helpers { log, marks, open_diary }
 import ./rules/gains { Strokes, total }
 import ./rules/helpers as golf
@@ -96,4 +96,67 @@ test "her average is rounded to the nearest tenth, however close it is to the ne
   (five, six) = ("380t 140f 15g 5g 2g in", "380t+1 140f 15g 5g 2g in")
   lines = List.filled(fives, five[..]) + List.filled(sixes, six[..])
   expect usual_18(open_diary([golf.round_of(lines)])) == expected
+}
+
+// Opens Practice on a round of twelve finished holes, and then six that are each `line`.
+fn open_twelve_and(line: Str) -> BrowserTab {
+  twelve = List.filled(9, "380t 140f 12g 2g in"[..]) + List.filled(3, "380t 140f 12g 5g 1g in"[..])
+  open_diary([golf.round_of(twelve + List.filled(6, line))])
+}
+
+fn ranked(tab: BrowserTab, area: Str, part: Str) -> Text {
+  position = tab.texts(css(".ranking h3")).find(area) else panic("{area} isn't ranked")
+  tab.texts(css(".ranking {part}"))[position]
+}
+
+test "drives that she lost before picking up count as if she had played them again" {
+  (line, gains) = each(("380t+1 x", "−2.00"), ("380t+1 380t x", "−2.00 –"))
+  tab = open_twelve_and(line)
+  expect tab.texts(css("h1")) == ["Start here. Practice your driving."]
+  expect ranked(tab, "Driving", ".saving") == "4.2" and ranked(tab, "Putting", ".saving") == "0.4"
+  expect ranked(tab, "Driving", ".evidence").starts_with("You've missed 6 of 18,")
+  expect usual_18(tab) == "91.9"
+
+  tab.visit("/?screen=rounds&round=round-1&hole=13")
+  expect tab.texts(css(".shots .gained")).join(" ") == gains
+  expect marks(tab).ends_with("5 ✕ ✕ ✕ ✕ ✕ ✕") and tab.count(css(".ledger")) == 0
+  expect tab.texts(css(".round-score")) == ["No score. 51 strokes on 12 finished holes."]
+  expect tab.texts(css(".area-gains strong"))[0] == "−0.84"
+}
+
+fn expect_six_drives_left_out(tab: BrowserTab) {
+  tab.visit("/")
+  expect ranked(tab, "Driving", ".evidence").starts_with("You've missed 0 of 12,")
+  expect usual_18(tab) == "76.5"
+  tab.visit("/?screen=rounds&round=round-1&hole=13")
+  expect tab.texts(css(".shots .gained")) == ["–"]
+}
+
+test "a last drive is left out if it had no penalty, or if its hole is still open" {
+  expect_six_drives_left_out(open_twelve_and(each("380t x", "380t+1")))
+}
+
+test "reopening a hole leaves out its lost drive again, since she may yet log where it went" {
+  set_time_limit(120s)
+  tab = open_twelve_and("380t+1 x")
+  tab.visit("/?screen=rounds&round=round-1")
+  for hole in 13..=18 {
+    tab.click("Hole {hole}")
+    tab.click("Reopen the hole")
+  }
+
+  wait(1s)
+  expect_six_drives_left_out(tab)
+}
+
+test "a last shot with two penalties loses three strokes, and is a miss" {
+  // With no hole finished, the guesses are 5.10 and 3.70. From the rough r = (3 + r + 7.4) / 3, or
+  // 5.20, and from the tee it's (1 + 5.2 + 10.2) / 3.
+  tab = open_diary([golf.round_of(["380t 140r+2 x"])], "/?screen=rounds&round=round-1")
+  expect tab.texts(css(".shots .gained")) == ["−0.73", "−3.00"]
+  tab.click("Situations")
+  expect tab.texts(css(".map [aria-label='Tee, 331–390 yd']")) == ["5.47"]
+  expect tab.texts(css(".map [aria-label='Rough, 101–150 yd']")) == ["5.20"]
+  tab.click("Practice")
+  expect ranked(tab, "Approach", ".evidence").starts_with("You've missed 1 of 1,")
 }
