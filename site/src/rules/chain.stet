@@ -44,6 +44,9 @@ pub fn learn(rounds: [Round]) -> Chain {
   // The page learns that a ball went in once for each hole that she finished, and for no other.
   claim times_holed(result.counts) == sum_finished(rounds, _ => 1)
 
+  // Every penalty on a hole that she finished or picked up counts once.
+  claim penalties_in(result.counts) == sum_holes(rounds, settled_penalties)
+
   // The scale goes by nothing but what's tallied from the finished holes.
   claim identical(result.guess_scale, tally(rounds).finished.guess_scale())
 
@@ -62,6 +65,7 @@ fn tally(rounds: [Round]) -> Tally {
   }
 
   claim times_holed(result.counts) == sum_finished(rounds, _ => 1)
+  claim penalties_in(result.counts) == sum_holes(rounds, settled_penalties)
 
   // No step, start or stroke of an unfinished hole gets in among those of the finished ones.
   claim every step: Step {
@@ -103,6 +107,7 @@ fn add_steps(edit counts: Map<Step, Int>, steps: [Step]) {
   }
 
   claim times_holed(counts) == times_holed(old counts) + steps.count(step => step.to == :holed)
+  claim penalties_in(counts) == penalties_in(old counts) + steps.sum(step => step.penalties)
 
   for step in steps { counts.get_or_insert(step, 0) += 1 }
 }
@@ -143,6 +148,16 @@ spec fn times_in(counts: Map<Step, Int>, step: Step) -> Int { counts.get(step) e
 
 spec fn times_holed(counts: Map<Step, Int>) -> Int {
   counts.entry_list().sum(entry => if entry.key.to == :holed { entry.value } else { 0 })
+}
+
+spec fn penalties_in(counts: Map<Step, Int>) -> Int {
+  counts.entry_list().sum(entry => entry.value * entry.key.penalties)
+}
+
+// All of a hole's penalties, except that one on the last shot of an open hole has to wait.
+spec fn settled_penalties(hole: Hole) -> Int {
+  waiting = if hole.ending == :open { hole.shots.last()?.penalties else 0 } else { 0 }
+  hole.shots.sum(shot => shot.penalties) - waiting
 }
 
 // The guesses would pull her figures toward someone else's game, so they're scaled until these

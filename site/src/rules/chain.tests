@@ -133,3 +133,13 @@ test "the map shows a ball going in once for each finished hole" (wild: List<Wil
   expect leads.filter(lead => lead.to == :holed).sum(lead => lead.shots)
     == holes.count(hole => hole.ending == :holed)
 }
+
+test "the map shows every penalty on the holes that she has ended, once" (wild: List<WildHole>) {
+  holes = wild.map(it => it.logged()).filter(hole => hole.ending != :open)
+  chain = learn(diary_of(holes))
+  for situation in all_situations {
+    shots = holes.flat_map(hole => hole.shots.filter(shot => situation_of(shot) == situation))
+    expect chain.leads_from(situation).sum(lead => lead.penalties)
+      == shots.sum(shot => shot.penalties)
+  }
+}

@@ -33,6 +33,11 @@ pub fn steps_of(hole: Hole) -> List<Step> {
 
   claim result.count(step => step.to == :holed) == Int(hole.ending == :holed)
 
+  // However she ended the hole, none of its penalties is lost or counted twice.
+  claim if hole.ending != :open {
+    result.sum(step => step.penalties) == hole.shots.sum(shot => shot.penalties)
+  }
+
   var steps = List<Step>()
   for position, shot in hole.shots {
     to: Outcome = match hole.shots.get(position + 1) {
