@@ -5,7 +5,7 @@
 // together, since a bunker shot can lead back to the bunker.
 import ./hole { Hole }
 import ./linear { Equation }
-import ./round { Round }
+import ./round { CardHole, Round }
 import ./shot { Surface }
 import ./situation { Situation, all_situations, situation_count, situation_of }
 import ./step { Outcome, Step, steps_of }
@@ -81,16 +81,10 @@ fn tally(rounds: [Round]) -> Tally {
 
   var counts = Map<Step, Int>(), finished = Finished {}
   for done, round in rounds {
-    invariant finished.strokes == sum_finished(rounds[..done], strokes_on)
+    invariant is_tally_of(finished, rounds[..done], [])
 
     for position, hole in round.holes {
-      invariant finished.strokes
-        == sum_finished(rounds[..done], strokes_on)
-          + round.holes[..position].sum(it => if it.play.ending == :holed {
-            strokes_on(it.play)
-          } else {
-            0
-          })
+      invariant is_tally_of(finished, rounds[..done], round.holes[..position])
 
       steps = steps_of(hole.play)
       add_steps(edit counts, steps)
@@ -129,11 +123,26 @@ spec fn sum_holes(rounds: [Round], amount: fn(Hole) -> Int) -> Int {
 }
 
 spec fn sum_finished(rounds: [Round], amount: fn(Hole) -> Int) -> Int {
-  rounds.sum(round => round.holes.sum(hole => if hole.play.ending == :holed {
-    amount(hole.play)
-  } else {
-    0
-  }))
+  rounds.sum(round => sum_finished_on(round.holes, amount))
+}
+
+spec fn sum_finished_on(holes: [CardHole], amount: fn(Hole) -> Int) -> Int {
+  holes.sum(hole => if hole.play.ending == :holed { amount(hole.play) } else { 0 })
+}
+
+// What `finished` holds after these rounds, and then these holes of the next.
+spec fn is_tally_of(finished: Finished, rounds: [Round], holes: [CardHole]) -> Bool {
+  finished.strokes == sum_finished(rounds, strokes_on) + sum_finished_on(holes, strokes_on)
+    and every step: Step {
+      times_in(finished.counts, step)
+        == sum_finished(rounds, hole => times_made(step, hole))
+          + sum_finished_on(holes, hole => times_made(step, hole))
+    }
+    and every start: Situation {
+      finished.starts.count_of(start)
+        == sum_finished(rounds, hole => Int(starts_at(start, hole)))
+          + sum_finished_on(holes, hole => Int(starts_at(start, hole)))
+    }
 }
 
 spec fn times_made(step: Step, hole: Hole) -> Int { steps_of(hole).count_of(step) }

@@ -62,7 +62,8 @@ fn slow_strokes(holes: [Hole], scale: F64) -> List<F64> {
     var weights = List.filled(situation_count, 2.0)
     for hole in holes {
       for position, shot in hole.shots {
-        next = hole.shots.get(position + 1)
+        var next = hole.shots.get(position + 1)
+        if next is none and hole.ending == :abandoned and shot.penalties > 0 { next = shot }
         if next is none and hole.ending != :holed { continue }
         remaining = next.map(it => strokes[situation_of(it).index()]) else 0.0
         totals[situation_of(shot).index()] += 1.0 + F64(shot.penalties) + remaining

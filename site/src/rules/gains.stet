@@ -4,7 +4,7 @@ import ./chain { Forecast }
 import ./hole { Hole }
 import ./round { CardHole, Round }
 import ./situation { Situation, all_situations, situation_count, situation_of }
-import ./step { Outcome, Step, steps_in, steps_of }
+import ./step { Outcome, Step, is_picked_up_after_penalty, steps_in, steps_of }
 
 pub type Strokes = Decimal(2)
 
@@ -64,7 +64,16 @@ pub fn Yardstick.gains(self, hole: Hole) -> List<Strokes> {
   claim result.sum(gain => gain.units) == gained_on(self, hole)
 
   // The last shot of an unfinished hole has no gain, so it isn't credited with going in.
-  claim if hole.ending != :holed { result.size == max(hole.shots.size - 1, 0) }
+  claim if hole.ending != :holed and not is_picked_up_after_penalty(hole) {
+    result.size == max(hole.shots.size - 1, 0)
+  }
+
+  // But if she picked up after its penalty, it loses just its stroke and its penalties.
+  claim if is_picked_up_after_penalty(hole) {
+    last = hole.shots.size - 1
+    result.size == hole.shots.size and result[last].units == -100 * (1 + hole.shots[last].penalties)
+  }
+
   claim every position, gain in result { gain.units == gained_by(self, steps_of(hole)[position]) }
 
   steps = steps_of(hole)

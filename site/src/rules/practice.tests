@@ -1,4 +1,5 @@
 import ./helpers { AnyHole, WildHole, diary_of, hole_of, is_near, place, round_of, rounds_of }
+import ./shot { Shot }
 
 const green_hit = "140t 15g 2g in"
 const green_missed = "140t 15r 15g 2g in"
@@ -60,13 +61,27 @@ test "an unfinished hole counts as what she usually needs from its tee, and not 
   expect Game(rounds).usual_round() == 49.92
 }
 
-test "no figure depends on the last shot of an unfinished hole, or on picking up" (
+test "no figure depends on an open hole's last penalty, or on picking up without one" (
   holes: List<AnyHole>,
 ) {
-  picked_up = Game(rounds_of(holes) + [round_of(["380t 140f+4 x"])])
-  left_open = Game(rounds_of(holes) + [round_of(["380t 140f"])])
+  picked_up = Game(rounds_of(holes) + [round_of(["380t 140f x"])])
+  left_open = Game(rounds_of(holes) + [round_of([each("380t 140f", "380t 140f+4")])])
   expect picked_up.usual_round() == left_open.usual_round() >= 18.00
   expect picked_up.forecast == left_open.forecast
+}
+
+test "picking up after a penalty teaches just what playing that shot again does" (
+  others: List<AnyHole>,
+  before: List<Shot>,
+  last: Shot,
+) {
+  lost = Shot { ..last, penalties: max(last.penalties, 1) }
+  games = [[lost][..], [lost, Shot { ..lost, penalties: 0 }][..]].map(shots => {
+    hole = WildHole { shots: before + shots, ending: :abandoned }.logged()
+    Game(rounds_of(others) + diary_of([hole]))
+  })
+
+  expect games[0] == games[1]
 }
 
 // Making a Game panics if what's learned is under one stroke, or doesn't fit her scores.

@@ -10,19 +10,37 @@ pub data Step { from: Situation, to: Outcome, penalties: Penalties }
 
 pub fn Step.strokes(self) -> Int { 1 + @penalties }
 
+// Whether she picked up straight after a penalty, as she might after losing her ball.
+pub fn is_picked_up_after_penalty(hole: Hole) -> Bool {
+  claim result
+    == (hole.ending == :abandoned
+      and hole.shots.size > 0
+      and hole.shots[hole.shots.size - 1].penalties > 0)
+
+  hole.ending == :abandoned and hole.shots.last() is some(last) and last.penalties > 0
+}
+
 // A shot ends where the next one starts. So the last shot of a hole that wasn't finished has no
-// outcome and makes no step, while the shots before it count as any others do.
+// outcome and makes no step, while the shots before it count as any others do. The exception is a
+// penalty that she picked up after, which is learned as if she had to play that shot again.
 pub fn steps_of(hole: Hole) -> List<Step> {
   claim result.size
-    == if hole.ending == :holed { hole.shots.size } else { max(hole.shots.size - 1, 0) }
+    == if hole.ending == :holed or is_picked_up_after_penalty(hole) {
+      hole.shots.size
+    } else {
+      max(hole.shots.size - 1, 0)
+    }
+
   claim every position, step in result {
     step.from == situation_of(hole.shots[position])
       and step.penalties == hole.shots[position].penalties
       and step.to
         == if position + 1 < hole.shots.size {
           Outcome.at(situation_of(hole.shots[position + 1]))
-        } else {
+        } else if hole.ending == :holed {
           Outcome.holed
+        } else {
+          Outcome.at(step.from)
         }
   }
 
@@ -43,6 +61,7 @@ pub fn steps_of(hole: Hole) -> List<Step> {
     to: Outcome = match hole.shots.get(position + 1) {
       some(next) => :at(situation_of(next))
       none if hole.is_finished() => :holed
+      none if is_picked_up_after_penalty(hole) => :at(situation_of(shot))
       none => break
     }
 

@@ -5,6 +5,7 @@ import ../diary { HoleId }
 import ../rules/course { known_length }
 import ../rules/hole { Hole }
 import ../rules/round { Round }
+import ../rules/step { is_picked_up_after_penalty }
 import ./hole_sketch { HoleSketch }
 import ./shot_form { ShotForm }
 import ./shot_list { ShotList }
@@ -75,7 +76,11 @@ view Result(hole: Hole) {
   } else {
     <p class="alert warning">
       "You picked up, so this hole has no score."
-      if hole.shots.size > 1 { " The page learns from its shots, apart from the last." }
+      if is_picked_up_after_penalty(hole) {
+        " Its last shot drew a penalty, so the page learns it as if you had to play it again."
+      } else if hole.shots.size > 1 {
+        " The page learns from its shots, apart from the last."
+      }
     </p>
   }
 }

@@ -26,6 +26,12 @@ test "a hole that she picked up on says whether any of its shots are learned fro
   ]
 }
 
+test "a hole that she picked up on after a penalty says how that shot is learned" {
+  expect open_round([each("140t+1 x", "380t 140r+2 x")]).texts(css(".hole .alert")) == [
+    "You picked up, so this hole has no score. Its last shot drew a penalty, so the page learns it as if you had to play it again.",
+  ]
+}
+
 test "the way on is to the next hole that's still to log" {
   tab = open_round(["140t in", "x", "140t"])
   tab.click("On to hole 3")

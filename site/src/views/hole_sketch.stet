@@ -23,12 +23,11 @@ pub view HoleSketch(hole: Hole) {
     <circle class="cup" cx={cup.x} cy={cup.y} r="4"/>
     <path class="pole" d="M{cup.written()}v-44"/>
     <path class="flag" d="M{cup.written()}m1 -44l22 8-22 8Z"/>
-    // There's a gain for each shot whose outcome is known, so no other shot gets a line.
     for position, gain in @gains key position {
-      <path
-        class="flight {tone(gain)}"
-        d={curve(@spots[position], @spots.get(position + 1) else cup)}
-      />
+      // The last shot of an unfinished hole gets no line to the cup, even if it has a gain.
+      next = @spots.get(position + 1)
+      if next is none and not hole.is_finished() { continue }
+      <path class="flight {tone(gain)}" d={curve(@spots[position], next else cup)}/>
     }
     for position, spot in @spots key position {
       <g

@@ -16,7 +16,8 @@ test "a longer shot is drawn further from the cup" {
 }
 
 test "only a finished hole's line reaches the cup" with test_tabs {
-  tab = open_diary([golf.round_of(["140t+1 2g in", "140t 2g x"])], "/?screen=rounds&round=round-1")
+  unfinished = each("140t 2g x", "140t 2g+1 x", "140t 2g+1")
+  tab = open_diary([golf.round_of(["140t+1 2g in", unfinished])], "/?screen=rounds&round=round-1")
   expect tab.texts(css(".sketch .ball")) == ["1", "2"] and tab.texts(css(".penalized")) == ["1"]
   expect tab.count(css(".flight.gain[d$='150.0 100.0']")) == 1 and tab.count(css(".flight")) == 2
   tab.click("Hole 2")

@@ -23,7 +23,7 @@ pub view Method() {
       <div class="stack">
         <h3>"It doesn't invent scores"</h3>
         <p class="muted">
-          "A hole that you picked up on has no score. Its last shot is left out, since nobody knows where that ended, and the shots before it still count. "
+          "A hole that you picked up on has no score. If its last shot drew a penalty, that counts as if you had to play it again. Otherwise it's left out, since nobody knows where it ended. The shots before it still count. "
           "Your usual 18 holes is your true average if you've finished every hole that you started, and an estimate if you haven't."
         </p>
       </div>

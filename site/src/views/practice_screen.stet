@@ -25,7 +25,7 @@ view Ranking() {
       <hgroup>
         <h2>"What practice would save"</h2>
         <p>
-          "Strokes a round, if some of your misses became shots like your own good ones. A penalty counts as a miss, unless it's on the last shot of an unfinished hole."
+          "Strokes a round, if some of your misses became shots like your own good ones. A penalty counts as a miss, unless it's on the last shot of a hole that you're still logging."
         </p>
       </hgroup>
       <label class="effort">

@@ -117,17 +117,18 @@ test "the sample's figures are its own" {
 }
 
 test "what's said of a miss is true of the shots that are counted as misses" {
-  // Only the drive of 130 yards is one. The drive of 5 yards gets into the next band, another finds
-  // the green, and nobody knows where the one with a penalty ended.
-  tab = open_diary([golf.round_of(["600t 470f x", "335t 330f x", "250t 30g x", "380t+1 x"])])
+  // The drive of 130 yards is one, and so is the penalty that she picked up after. The drive of 5
+  // yards gets into the next band, another finds the green, and the last hole is still open.
+  lines = ["600t 470f x", "335t 330f x", "250t 30g x", "380t+1 x", "380t+1"]
+  tab = open_diary([golf.round_of(lines)])
   driving = css(".ranking li", showing: "Tee shots on holes over 200 yards")
-  expect tab.has_text(driving, "You've missed 1 of 3")
+  expect tab.has_text(driving, "You've missed 2 of 4")
   expect tab.has_text(
     driving,
     "A miss is a drive that finds neither fairway nor green, or doesn't reach a nearer band of distances.",
   )
   expect tab.has_text(
     css("main"),
-    "A penalty counts as a miss, unless it's on the last shot of an unfinished hole.",
+    "A penalty counts as a miss, unless it's on the last shot of a hole that you're still logging.",
   )
 }

@@ -76,6 +76,17 @@ test "a golfer who starts three-putting is told that she's slipping" {
   expect tab.texts(css(".change"))[5] == "−18.00 a round, from +8.46 to −9.54"
 }
 
+test "drives that she loses and picks up after count against her driving" {
+  (kept, lost) = ("380t 140r x", "380t+1 x")
+  rounds = [nine_holes(kept, 1), nine_holes(kept, 2), nine_holes(lost, 3), nine_holes(lost, 4)]
+  tab = open_diary(rounds, "/?screen=progress")
+  expect tab.texts(css("h1")) == ["Slipping: driving."]
+
+  // From the tee t = (18 × 4.7 + 18 × (2 + t) + 10.2) / 38, or 6.54. So a drive that's kept in
+  // play gains 1.84, and one that's lost loses 2.
+  expect tab.texts(css(".change"))[0] == "−69.12 a round, from +33.12 to −36.00"
+}
+
 test "the keyboard finds out each dot's round and figure, with one stop for each chart" {
   (poor, good) = ("140t 15g 5g 2g in", "140t 15g 2g in")
   rounds = [nine_holes(poor, 1), nine_holes(poor, 3), nine_holes(good, 7), nine_holes(good, 9)]

@@ -20,7 +20,7 @@ pub view RoundGains(round: Round) {
         <strong class="round-gain {tone(total(@totals))}">{signed(total(@totals))}</strong>
         ". A plus is strokes saved."
         if round.count_finished() < round.holes.size {
-          " On a hole that isn't finished, every shot but the last counts."
+          " On a hole that isn't finished, the last shot counts only if it drew a penalty and you picked up."
         }
       </p>
     </hgroup>

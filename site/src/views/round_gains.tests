@@ -37,11 +37,21 @@ test "the longest bar fills its half, and a loss is colored as one" with test_ta
 test "the last shot of an unfinished hole is left out, and the page says so" with test_tabs {
   // With no hole finished, the guesses are 5.10 and 3.55. The drive makes the tee's
   // (1 + 3.55 + 10.2) / 3, or 4.92, so it gained 0.37.
-  round = golf.round_of([each("380t 140f+4 x", "380t 140f+4")] + List.filled(8, "x"[..]))
+  round = golf.round_of([each("380t 140f x", "380t 140f+4")] + List.filled(8, "x"[..]))
   tab = open_diary([round], "/?screen=rounds&round=round-1")
   expect tab.texts(css(".area-gains strong")) == ["+0.37", "0.00", "0.00", "0.00", "0.00", "0.00"]
   expect tab.texts(css(".round-gain.gain")) == ["+0.37"]
-  expect tab.has_text(css("main"), "On a hole that isn't finished, every shot but the last counts.")
+  expect tab.has_text(
+    css("main"),
+    "On a hole that isn't finished, the last shot counts only if it drew a penalty and you picked up.",
+  )
+}
+
+test "a penalty that she picked up after counts in its part of the game" with test_tabs {
+  // From the fairway f = (5 + f + 7.1) / 3, or 6.05, so the tee is (1 + 6.05 + 10.2) / 3, or 5.75.
+  tab = open_diary([golf.round_of(["380t 140f+4 x"])], "/?screen=rounds&round=round-1")
+  expect tab.texts(css(".area-gains strong")) == ["−1.30", "0.00", "−5.00", "0.00", "0.00", "0.00"]
+  expect tab.texts(css(".round-gain.loss")) == ["−6.30"]
 }
 
 test "a round with nothing to learn from has no gains to show" with test_tabs {

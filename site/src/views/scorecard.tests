@@ -17,16 +17,24 @@ test "each hole's button says its number, its par and how it ended" {
 }
 
 // A hole as she would write it on a paper card, with figures that the page had no part in.
-data PaperHole { line: Text, shots: Int, penalties: Int, par: Int, ending: Text }
+data PaperHole {
+  line: Text,
+  shots: Int,
+  penalties: Int = 0,
+  last_penalties: Int = 0,
+  par: Int,
+  ending: Text,
+}
 
 fn invent_hole(edit rng: random.Rng, ending: Str) -> PaperHole {
   (tee, par) = [("150t", 3), ("380t", 4), ("500t", 5)][rng.below(3)]
-  var hole = PaperHole { line: "", shots: 1 + rng.below(6), penalties: 0, par, ending }
+  var hole = PaperHole { line: "", shots: 1 + rng.below(6), par, ending }
   for shot in 0..hole.shots {
     penalties = if rng.chance(0.25) { 1 + rng.below(4) } else { 0 }
     place = if shot == 0 { tee } else { "{1 + rng.below(200)}{Char("frswg"[rng.below(5)])}" }
     hole.line += "{place}+{penalties} "
     hole.penalties += penalties
+    hole.last_penalties = penalties
   }
 
   hole.line += ending
@@ -60,7 +68,12 @@ test "every screen of a round adds up to what's on a paper card" {
       expect hundredths(tab, ".ledger dd") == [gains.sum() + 100 * score, 100 * score, gains.sum()]
     } else {
       expect mark == (if hole.ending == "x" { "✕" } else { "…" })
-      expect gains.size == hole.shots - 1 and tab.count(css(".ledger")) == 0
+      expect tab.count(css(".ledger")) == 0
+      if hole.ending == "x" and hole.last_penalties > 0 {
+        expect gains.size == hole.shots and gains.last() == -100 * (1 + hole.last_penalties)
+      } else {
+        expect gains.size == hole.shots - 1
+      }
     }
   }
 
