@@ -1,4 +1,4 @@
-import test_tabs { css, open_tab, role, wait }
+import test_tabs { BrowserTab, css, open_tab, role, wait }
 import ../helpers { open_diary }
 import ../rules/area { Area }
 import ../rules/helpers as golf
@@ -74,6 +74,30 @@ test "a golfer who starts three-putting is told that she's slipping" {
   expect tab.texts(css("h1")) == ["Slipping: putting."]
   expect tab.texts(css(".badge.danger")) == ["Slipping"]
   expect tab.texts(css(".change"))[5] == "−18.00 a round, from +8.46 to −9.54"
+}
+
+// Opens Progress on rounds of 18 holes, each with this many three-putts.
+fn open_progress(three_putts: [Int]) -> BrowserTab {
+  rounds = List.filled_by(three_putts.size, index => {
+    poor = List.filled(three_putts[index], "140t 15g 5g 2g in"[..])
+    golf.round_of(poor + List.filled(18 - poor.size, "140t 15g 2g in"[..]), day: index + 1)
+  })
+
+  open_diary(rounds, "/?screen=progress")
+}
+
+test "four fewer three-putts a round, over four rounds, could be luck" {
+  tab = open_progress([6, 6, 2, 2])
+  expect tab.texts(css(".change"))[5] == "+4.00 a round, from −2.22 to +1.78"
+  expect tab.texts(css(".badge"))[5] == "No clear change"
+  expect tab.texts(css("h1")) == ["Nothing has clearly changed yet."]
+}
+
+test "five fewer three-putts a round are a change, and so are five more" {
+  (three_putts, change, verdict) =
+    each(([7, 7, 2, 2], "+5.00", "Improving"), ([2, 2, 7, 7], "−5.00", "Slipping"))
+  tab = open_progress(three_putts)
+  expect tab.texts(css(".change strong"))[5] == change and tab.texts(css(".badge"))[5] == verdict
 }
 
 test "drives that she loses and picks up after count against her driving" {
