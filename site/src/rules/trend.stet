@@ -13,6 +13,10 @@ const least_shots = 10
 // A change has to be this large to be worth a mention, however steady it is.
 const least_change = 0.25
 
+// It also has to be over this many standard errors. Luck has six parts of the game to try, and gets
+// past this in one of them for about one golfer in twenty.
+const least_errors = 2.7
+
 pub type Verdict = improving | slipping | steady | too_few
 
 // Every figure is the strokes gained in 18 holes.
@@ -76,12 +80,11 @@ fn Spell.variance(self) -> F64 {
   @gains.sum(gain => (F64(gain) - mean) * (F64(gain) - mean)) * scale * scale
 }
 
-// A change counts only if it's more than twice its standard error.
 fn judge(earlier: Spell, recent: Spell) -> Verdict {
   if min(earlier.gains.size, recent.gains.size) < least_shots { return :too_few }
 
   change = recent.per_round() - earlier.per_round()
-  noise = 2.0 * (earlier.variance() + recent.variance()).sqrt()
+  noise = least_errors * (earlier.variance() + recent.variance()).sqrt()
   if change.abs() <= max(noise, least_change) { return :steady }
   if change > 0.0 { :improving } else { :slipping }
 }

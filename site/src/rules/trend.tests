@@ -55,14 +55,14 @@ fn spell(shots: Int, mean: Int, spread: Int) -> Spell {
   Spell { gains, holes: 18 }
 }
 
-test "a change needs ten shots in each half, twice its standard error and a quarter of a stroke" {
+test "a change needs ten shots in each half, 2.7 standard errors and a quarter of a stroke" {
   expect judge(spell(9, 0, 0), spell(10, 100, 0)) == :too_few
   expect judge(spell(10, 0, 0), spell(9, 100, 0)) == :too_few
 
-  // Each half's variance is 10, so twice the standard error is 8.94.
-  expect judge(spell(10, 0, 100), spell(10, 89, 100)) == :steady
-  expect judge(spell(10, 0, 100), spell(10, 90, 100)) == :improving
-  expect judge(spell(10, 0, 100), spell(10, -90, 100)) == :slipping
+  // Each half's variance is 10, so 2.7 times the standard error is 12.07.
+  expect judge(spell(10, 0, 100), spell(10, each(120, -120), 100)) == :steady
+  expect judge(spell(10, 0, 100), spell(10, 121, 100)) == :improving
+  expect judge(spell(10, 0, 100), spell(10, -121, 100)) == :slipping
 
   // With no spread, these are changes of 0.2 and 0.3.
   expect judge(spell(10, 0, 0), spell(10, 2, 0)) == :steady

@@ -47,9 +47,20 @@ test "with too few rounds, it says how many are needed" {
   expect tab.is_visible("It needs 4 rounds of 6 holes or more, and you have 1.")
 }
 
-test "the sample has a part that's improving and a part that's slipping" {
-  expect open_tab("/?screen=progress").texts(css("h1"))
-    == ["Improving: short game. Slipping: driving."]
+test "the sample has a part that's improving" {
+  expect open_tab("/?screen=progress").texts(css("h1")) == ["Improving: short game."]
+}
+
+test "one part can be improving while another is slipping" {
+  (before, after) = ("140t 15g 5g 2g in", "140t+1 15g 2g in")
+  rounds = [
+    nine_holes(before, 1),
+    nine_holes(before, 2),
+    nine_holes(after, 3),
+    nine_holes(after, 4),
+  ]
+  expect open_diary(rounds, "/?screen=progress").texts(css("h1"))
+    == ["Improving: putting. Slipping: approach."]
 }
 
 test "rounds that are alike show no change, and of five the middle one counts as earlier" {
