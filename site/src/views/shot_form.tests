@@ -35,6 +35,32 @@ test "a mistake is explained until she types again" {
   expect tab.count(css("form [role=alert]")) == 0
 }
 
+test "a comma between digits is refused, and her line stays to be corrected" {
+  tab = open_blank_hole()
+  line = each("140t 15g 2,5g in", "380,140")
+  log(tab, line)
+  expect marks(tab) == "" and tab.count(css(".shots li")) == 0
+  expect tab.value("Distance to the hole") == line
+  expect tab.texts(css("form [role=alert]"))
+    == ["A comma can't go between digits. Use whole numbers, with spaces between shots."]
+}
+
+test "a comma between digits is refused when a button ends the hole too" {
+  tab = open_blank_hole()
+  log(tab, "140t")
+  tab.type("Distance to the hole", "2,5")
+  tab.click(each("It went in", "I picked up"))
+  expect marks(tab) == "…" and tab.count(css(".shots li")) == 1
+  expect tab.value("Distance to the hole") == "2,5"
+  expect tab.has_text(css("form [role=alert]"), "Use whole numbers")
+}
+
+test "any other comma separates shots" {
+  tab = open_blank_hole()
+  log(tab, "380t,140f, 12g in")
+  expect marks(tab) == "3" and tab.count(css(".shots li")) == 3
+}
+
 test "she can pick up before any shot, or with one still in the field" {
   tab = open_blank_hole()
   tab.click("I picked up")
