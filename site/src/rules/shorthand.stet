@@ -21,7 +21,7 @@ pub fn log_line(edit hole: Hole, line: Str, first_surface: Surface, button: Endi
   spec before = old hole
 
   claim if fails { identical(hole, old hole) }
-  claim succeeds == is_good_line(typed, button, before)
+  claim succeeds == (is_good_line(typed, button, before) and not splits_a_number(line))
   claim if succeeds { has_shots_of(typed, first_surface, before, hole) }
   claim if succeeds {
     hole.ending == if button == :open { ending_of(typed) } else { button }
@@ -99,6 +99,13 @@ spec fn is_good_line(words: [[u8]], button: Ending, hole: Hole) -> Bool {
     :open => words.size > 0
     :holed => ending_of(words) == :open and hole.shots.size + words.size > 0
     :abandoned => ending_of(words) == :open
+  }
+}
+
+// "2,5" may be one number or two, so there's no telling how many shots she meant.
+spec fn splits_a_number(line: [u8]) -> Bool {
+  any at in 1..line.size - 1 {
+    line[at] == ',' and '0' <= line[at - 1] <= '9' and '0' <= line[at + 1] <= '9'
   }
 }
 

@@ -49,6 +49,27 @@ test "anything else is refused by name" {
 
 test "any shots read back from their shorthand" (first: Shot, rest: List<Shot>) {
   shots = [first] + rest
-  words = shots.map(shot => "{shot.distance}{letter(shot.surface)}+{shot.penalties}")
-  expect logged(words.join(" ")).shots == shots
+  expect logged(shots.map(written).join(" ")).shots == shots
+}
+
+fn written(shot: Shot) -> Text { "{shot.distance}{letter(shot.surface)}+{shot.penalties}" }
+
+test "a number with any mark inside it is refused, and never logged as two shots" (
+  before: List<Shot>,
+  shot: Shot,
+  fraction: Distance,
+) {
+  for code in 33..127 {
+    mark = Char(u8(code))
+    if mark is '0'..='9' | '+' { continue }
+    word = "{shot.distance}{mark}{fraction}{letter(shot.surface)}"
+    expect logged((before.map(written) + [word]).join(" ")) fails _
+  }
+}
+
+test "a comma separates any shots, unless it's between digits" (first: Shot, second: Shot) {
+  expect logged(",{written(first)}{each(", ", " ,", ",,")}{written(second)},in,").shots
+    == [first, second]
+  expect logged("{first.distance}{letter(first.surface)},{written(second)}").shots
+    == [Shot { ..first, penalties: 0 }, second]
 }
