@@ -2,7 +2,7 @@
 import ./hole { Change, Ending, Hole }
 import ./shot { Distance, Penalties, Shot, Surface }
 
-pub type Mistake = empty | bad_word(Text) | bad_distance | out_of_order
+pub type Mistake = empty | bad_word(Text) | bad_distance | comma_in_number | out_of_order
 
 // Where the next shot probably starts, which is used when she types no letter.
 pub fn likely_surface(hole: Hole) -> Surface {
@@ -32,6 +32,8 @@ pub fn log_line(edit hole: Hole, line: Str, first_surface: Surface, button: Endi
     hole.ending != :holed
   }
 
+  if has_comma_between_digits(line) { fail Mistake.comma_in_number }
+
   text = line.lower_ascii().replace(",", " ")
   words = text.words().list()
   if words.is_empty() and button == :open { fail Mistake.empty }
@@ -51,6 +53,14 @@ pub fn log_line(edit hole: Hole, line: Str, first_surface: Surface, button: Endi
   if button == :holed and not draft.apply(:hole_out) { fail Mistake.out_of_order }
   if button == :abandoned and not draft.apply(:abandon) { fail Mistake.out_of_order }
   hole = draft
+}
+
+fn has_comma_between_digits(line: Str) -> Bool {
+  for at in 1..line.size - 1 {
+    if line[at] == ',' and line[at - 1].is_digit() and line[at + 1].is_digit() { return true }
+  }
+
+  false
 }
 
 fn read_word(word: Str, usual: Surface) -> Change {

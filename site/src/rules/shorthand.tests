@@ -38,6 +38,7 @@ expect logged("380 x").ending == :abandoned
 expect logged("  ") fails Mistake.empty
 expect logged("0") fails Mistake.bad_distance
 expect logged("1000f") fails Mistake.bad_distance
+expect logged(each("2,5", "380,140", "380t+1,140f", "14q 1,000")) fails Mistake.comma_in_number
 expect logged("in") fails Mistake.out_of_order
 expect logged("150 x in") fails Mistake.out_of_order
 expect logged("150 in 3g") fails Mistake.out_of_order

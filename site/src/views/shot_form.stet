@@ -102,6 +102,8 @@ fn explain(mistake: Mistake) -> Text {
     :bad_word(word) =>
       "“{word}” isn't a shot. Type a whole number, such as 140, or 140r for the rough."
     :bad_distance => "A distance has to be from 1 to {max_distance}."
+    :comma_in_number =>
+      "A comma can't go between digits. Use whole numbers, with spaces between shots."
     :out_of_order => "“in” has to follow a shot, and nothing can follow “in” or “x”."
   }
 }

@@ -29,7 +29,7 @@ test "a shot is corrected in place, and a penalty changes the score" {
 
 test "a distance that makes no sense isn't kept" {
   tab = open_hole("380t 140f 12g in")
-  tab.type("Distance of shot 2", each("0", "", "far", "1400"))
+  tab.type("Distance of shot 2", each("0", "", "far", "1400", "2,5"))
   tab.click("Hole 2")
   tab.click("Hole 1")
   expect shown_shots(tab) == "tee 380+0, fairway 140+0, green 12+0"
