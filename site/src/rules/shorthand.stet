@@ -40,6 +40,7 @@ pub fn log_line(edit hole: Hole, line: Str, first_surface: Surface, button: Endi
 
   var draft = hole, surface = first_surface
   for position, word in words {
+    // The words so far are well formed, and the draft holds just what they say.
     invariant is_good_start(typed[..position], before)
     invariant has_shots_of(typed[..position], first_surface, before, draft)
     invariant draft.ending
