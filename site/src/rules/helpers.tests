@@ -21,6 +21,28 @@ pub fn round_of(lines: [Str], day: Int = 1) -> Round {
   Round { id: "round-{day}", course: "Heath", date, holes }
 }
 
+pub fn june(day: Int) -> Date { Date.of(2026, 6, day) else panic("June has no such day") }
+
+pub fn june_round(lines: [Str], day: Int) -> Round {
+  Round { ..round_of(lines, day: day), date: june(day) }
+}
+
+// Eighteen short holes on a day in June. Those after the three-putts and missed greens are good.
+pub fn short_round(day: Int, three_putts: Int, missed_greens: Int = 0) -> Round {
+  poor =
+    List.filled(three_putts, "140t 15g 5g 2g in"[..])
+      + List.filled(missed_greens, "140t 30r 15g 2g in"[..])
+  june_round(poor + List.filled(18 - poor.size, "140t 15g 2g in"[..]), day)
+}
+
+// A round a day from June 1 to 8. She scores 66 three times, and then mends her putting and scores
+// 58.
+pub fn season() -> List<Round> {
+  List.filled_by(8, index => short_round(index + 1, if index < 3 { 9 } else { 1 }, missed_greens: 3))
+}
+
+pub fn days_of(rounds: [Round]) -> List<Int> { rounds.map(round => round.date.day) }
+
 pub fn place(word: Str) -> Situation { situation_of(hole_of(word).shots[0]) }
 
 pub fn is_near(actual: F64, expected: F64) -> Bool { (actual - expected).abs() < 0.000001 }

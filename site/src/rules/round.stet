@@ -120,6 +120,9 @@ pub fn in_order(take rounds: List<Round>) -> List<Round> {
   rounds
 }
 
+// The last `count` of these rounds, or all if there are fewer.
+pub fn latest(rounds: [Round], count: Size) -> List<Round> { rounds[max(0, rounds.size - count)..] }
+
 // Returns false, rather than drop a hole that she has started to log.
 pub fn Round.resize(edit self, length: Length) -> Bool {
   claim if result { @holes.size == length.holes } else { identical(self, old self) }
