@@ -3,6 +3,7 @@ import json { Json }
 import storage
 import ./diary
 import ./rules/area { Area }
+import ./rules/choice { Choice }
 import ./rules/practice { Game, Percent }
 import ./rules/trend
 
@@ -10,13 +11,23 @@ data Questions { mended: Percent = 20, hunch: Area? = none }
 Questions is Json
 
 live saved = storage.slot("questions", Questions {})
+live saved_choice = storage.slot("choice", Choice.all)
 
-// The sample's golfer has a hunch of her own.
+// The sample's golfer has a hunch and a choice of her own.
 var sample_hunch: Area? = Area.putting
+var sample_choice = Choice.all
 
-pub live game = Game(diary.rounds)
+pub live choice = if diary.is_sample { @sample_choice } else { @saved_choice.value }
+pub live chosen = @choice.pick(diary.rounds)
+pub live is_any_left_out = @chosen.size < diary.rounds.size
+
+pub live game = Game(@chosen)
 pub live yardstick = @game.yardstick
-pub live trends = trend.trends(diary.rounds, @yardstick)
+pub live is_choice_empty = @choice != :all and @game.holes_played() == 0
+
+// Progress ignores the choice.
+live whole_yardstick = if @is_any_left_out { Game(diary.rounds).yardstick } else { @yardstick }
+pub live trends = trend.trends(diary.rounds, @whole_yardstick)
 
 // The share of her misses that she hopes to mend.
 pub live mended = @saved.value.mended
@@ -25,6 +36,10 @@ pub live mended = @saved.value.mended
 pub live hunch = if diary.is_sample { @sample_hunch } else { @saved.value.hunch }
 
 pub fn set_mended(percent: Percent) { @saved.change(it => it.mended = percent) }
+
+pub fn choose(chosen: Choice) {
+  if diary.is_sample { @sample_choice = chosen } else { @saved_choice.set(chosen) }
+}
 
 pub fn set_hunch(area: Area?) {
   if diary.is_sample { @sample_hunch = area } else { @saved.change(it => it.hunch = area) }

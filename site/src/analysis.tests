@@ -1,6 +1,6 @@
 // Every screen has to agree with the scores that she can check for herself.
 import test_tabs { BrowserTab, css, wait }
-import ./helpers { log, marks, open_diary }
+import ./helpers { log, marks, open_diary, usual_18 }
 import ./rules/gains { Strokes, total }
 import ./rules/helpers as golf
 
@@ -26,8 +26,6 @@ fn figures(tab: BrowserTab, selector: Str) -> List<Strokes> {
     Strokes.read(word) else panic("“{text}” doesn't end with a figure")
   })
 }
-
-fn usual_18(tab: BrowserTab) -> Text { tab.texts(css(".stats dd"))[0] }
 
 test "one round is her usual game, on the first screen and hole by hole" {
   tab = open_diary([golf.round_of(card)])

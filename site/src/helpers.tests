@@ -30,4 +30,12 @@ pub fn log(tab: BrowserTab, line: Str) {
   tab.press("enter")
 }
 
+pub fn usual_18(tab: BrowserTab) -> Text { tab.texts(css(".stats dd"))[0] }
+
+pub fn choose_since(tab: BrowserTab, day: Str) {
+  tab.type("Learn from", "My rounds since…")
+  tab.type("First day to learn from", day)
+  tab.press("tab")
+}
+
 pub fn marks(tab: BrowserTab) -> Text { tab.texts(css(".mark")).join(" ").trim() }

@@ -4,11 +4,13 @@ import ../diary
 import ../rules/area { Area, describe_miss }
 import ../rules/gains { Strokes }
 import ../rules/practice { Opportunity }
+import ./chosen_rounds { RoundChooser }
 import ./method { Method }
 import ./verdict { Verdict }
 import ./words { tenths }
 
 pub view PracticeScreen() {
+  <RoundChooser/>
   <Verdict/>
   if analysis.game.holes_played() > 0 {
     <Totals/>
@@ -56,7 +58,14 @@ view Totals() {
   <dl class="stats">
     <div><dt>"Your usual 18 holes"</dt><dd>{tenths(@usual)}</dd></div>
     <div><dt>"With {analysis.mended}% fewer misses"</dt><dd>{tenths(@improved)}</dd></div>
-    <div><dt>"Rounds logged"</dt><dd>{diary.rounds.size.with_commas()}</dd></div>
+    if analysis.is_any_left_out {
+      <div>
+        <dt>"Rounds chosen"</dt>
+        <dd>"{analysis.chosen.size.with_commas()} of {diary.rounds.size.with_commas()}"</dd>
+      </div>
+    } else {
+      <div><dt>"Rounds logged"</dt><dd>{diary.rounds.size.with_commas()}</dd></div>
+    }
     <div>
       <dt>"Shots learned from"</dt>
       <dd>{analysis.game.chain.counts.values().sum().with_commas()}</dd>
@@ -84,7 +93,11 @@ view Ranked(opportunity: Opportunity, largest: Strokes) {
 
 view Evidence(opportunity: Opportunity) {
   if opportunity.shots == 0 {
-    "You haven't logged any of these yet."
+    if analysis.is_any_left_out {
+      "The chosen rounds have none of these."
+    } else {
+      "You haven't logged any of these yet."
+    }
   } else {
     "You've missed {opportunity.misses} of {opportunity.shots}, or {opportunity.misses_per_round.to_fixed(1)} a round."
     if opportunity.focus is some(situation) {

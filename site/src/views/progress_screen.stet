@@ -11,6 +11,11 @@ pub view ProgressScreen() {
   live rounds = comparable(diary.rounds)
   live limit = shared_limit(analysis.trends)
 
+  if analysis.choice != :all {
+    <p class="alert">
+      "Progress and your plans ignore your choice of rounds to learn from, and go by your whole diary."
+    </p>
+  }
   if analysis.trends.is_empty() {
     <div class="empty">
       <Icon name={icons.trending_up}/>

@@ -6,6 +6,7 @@ import widgets/menus { Menu, MenuItem }
 import ../diary
 import ../rules/round { Round }
 import ../rules/step { count_played }
+import ./chosen_rounds { GainsNotice }
 import ./hole_panel { HolePanel }
 import ./round_dialog { RoundDialog }
 import ./round_gains { RoundGains }
@@ -19,6 +20,7 @@ pub view RoundScreen(id: Str, edit hole_number: Int) {
     // The number comes from the address, so it could be anything.
     position = @hole_number.clamp(1, round.holes.size) - 1
     <Heading round={round}/>
+    <GainsNotice/>
     <Scorecard round={round} selected={position} on.select={@hole_number = value + 1}/>
     <HolePanel key={position} round={round} position={position} on.move={@hole_number = value + 1}/>
     if count_played(round) > 0 { <RoundGains round={round}/> }

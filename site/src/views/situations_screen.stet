@@ -3,6 +3,7 @@ import icons { Icon }
 import ../analysis
 import ../rules/chain { Lead, guess_weight }
 import ../rules/situation { Situation }
+import ./chosen_rounds { AllRoundsButton, RoundChooser }
 import ./situation_map { SituationMap }
 
 const shots_to_trust = 10
@@ -12,6 +13,7 @@ pub view SituationsScreen(edit from: Int?) {
   live visited = analysis.game.chain.visited()
   live chosen = @visited.first_where(it => it.index() == @from) else first_choice(@visited)
 
+  <RoundChooser/>
   if @chosen is some(situation) {
     leads = analysis.game.chain.leads_from(situation)
     <div class="explorer">
@@ -23,6 +25,13 @@ pub view SituationsScreen(edit from: Int?) {
       </hgroup>
       <SituationMap chosen={situation} leads={leads} on.choose={@from = value.index()}/>
       <Details situation={situation} leads={leads} on.choose={@from = value.index()}/>
+    </div>
+  } else if analysis.is_choice_empty {
+    <div class="empty">
+      <Icon name={icons.waypoints}/>
+      <h1>"There's nothing to learn from"</h1>
+      <p>"Your choice of rounds leaves no shots to map."</p>
+      <AllRoundsButton/>
     </div>
   } else {
     <div class="empty">

@@ -1,8 +1,8 @@
 // The answer to "what should I practice?", set against what she blames.
 import ../analysis
-import ../diary
 import ../rules/area { Area }
 import ../rules/practice { Confidence }
+import ./chosen_rounds { AllRoundsButton }
 import ./words { tenths }
 
 pub view Verdict() {
@@ -13,10 +13,19 @@ pub view Verdict() {
     <div class="answer">
       if @best is some(area) {
         <Advice best={area}/>
+      } else if analysis.is_choice_empty {
+        <h1>"There's nothing to learn from."</h1>
+        <p class="lead">"Your choice of rounds leaves no shots to go by."</p>
+        <div><AllRoundsButton/></div>
       } else {
         <h1>"It's too soon to say."</h1>
         <p class="lead">
-          "The advice needs good shots and misses from the same situations. Log a few more holes."
+          "The advice needs good shots and misses from the same situations. "
+          if analysis.is_any_left_out {
+            "Choose more rounds, or log a few more holes."
+          } else {
+            "Log a few more holes."
+          }
         </p>
       }
       <label class="hunch">
@@ -31,7 +40,7 @@ pub view Verdict() {
 }
 
 view Advice(best: Area) {
-  live confidence = practice.confidence(diary.rounds, best, analysis.mended)
+  live confidence = practice.confidence(analysis.chosen, best, analysis.mended)
 
   fn saving(area: Area) -> Text { tenths(analysis.game.saving([area], analysis.mended)) }
 
@@ -64,11 +73,14 @@ table spoken(area: Area) -> Str {
 }
 
 fn explain(confidence: Confidence) -> Text {
+  rounds = if analysis.is_any_left_out { "the chosen rounds" } else { "your rounds" }
   match confidence {
+    :too_early if analysis.is_any_left_out =>
+      "This is only a first impression until {rounds} have {practice.holes_for_confidence} holes."
     :too_early =>
       "This is only a first impression until you've logged {practice.holes_for_confidence} holes."
-    :mixed => "It's a close call: split your rounds in two, and the halves don't both say this."
-    :consistent => "It holds up: split your rounds in two, and each half says the same."
+    :mixed => "It's a close call: split {rounds} in two, and the halves don't both say this."
+    :consistent => "It holds up: split {rounds} in two, and each half says the same."
   }
 }
 
