@@ -1,5 +1,6 @@
 import time { Date }
 import ./hole { Ending, Hole }
+import ./plan { Plan }
 import ./round { CardHole, Round }
 import ./shorthand
 import ./shot { Shot }
@@ -39,6 +40,11 @@ pub fn short_round(day: Int, three_putts: Int, missed_greens: Int = 0) -> Round 
 // 58.
 pub fn season() -> List<Round> {
   List.filled_by(8, index => short_round(index + 1, if index < 3 { 9 } else { 1 }, missed_greens: 3))
+}
+
+// A putting plan, between these days in June.
+pub fn plan_from(start: Int, last_day: Int? = none) -> Plan {
+  Plan { id: "plan-{start}", area: :putting, mended: 20, start: june(start), last_day: last_day.map(june) }
 }
 
 pub fn days_of(rounds: [Round]) -> List<Int> { rounds.map(round => round.date.day) }

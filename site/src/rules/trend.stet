@@ -2,7 +2,7 @@
 // Both halves are measured by one yardstick, so a difference between them is a change in her play.
 import ./area { Area }
 import ./gains { Strokes, Yardstick, rounded, total }
-import ./round { Round }
+import ./round { Round, latest }
 import ./step { count_played }
 
 pub const least_rounds = 4
@@ -30,10 +30,11 @@ pub data Trend {
 
 pub fn Trend.change(self) -> Strokes { @recent - @earlier }
 
+pub fn is_long_enough(round: Round) -> Bool { count_played(round) >= least_holes }
+
 // The latest rounds that are long enough to compare, from rounds that are oldest first.
 pub fn comparable(rounds: [Round]) -> List<Round> {
-  long_enough = rounds.filter(round => count_played(round) >= least_holes)
-  long_enough[max(0, long_enough.size - most_rounds)..]
+  latest(rounds.filter(is_long_enough), most_rounds)
 }
 
 // With an odd number of rounds, the middle one counts as earlier.
