@@ -8,7 +8,7 @@ import ./step { count_played }
 pub const least_rounds = 4
 pub const most_rounds = 20
 pub const least_holes = 6
-const least_shots = 10
+pub const least_shots = 10
 
 // A change has to be this large to be worth a mention, however steady it is.
 const least_change = 0.25
@@ -44,16 +44,19 @@ pub fn count_earlier(rounds: Int) -> Int { rounds - rounds / 2 }
 pub fn trends(rounds: [Round], yardstick: Yardstick) -> List<Trend> {
   counted = comparable(rounds)
   if counted.size < least_rounds { return [] }
-  Area.all.map(area => trend(counted, area, yardstick))
+  Area.all.map(area => trend(counted, count_earlier(counted.size), area, yardstick, least_errors))
 }
 
-fn trend(rounds: [Round], area: Area, yardstick: Yardstick) -> Trend {
+// Compares the rounds from `middle` on with those before it. A change counts if it's over `errors`
+// standard errors.
+pub fn trend(rounds: [Round], middle: Int, area: Area, yardstick: Yardstick, errors: F64) -> Trend {
+  require 0 < middle < rounds.size
+
   spells = rounds.map(round => Spell {
     gains: yardstick.gains_in(round, area),
     holes: count_played(round),
   })
 
-  middle = count_earlier(rounds.size)
   (earlier, recent) = (merge(spells[..middle]), merge(spells[middle..]))
 
   Trend {
@@ -61,7 +64,7 @@ fn trend(rounds: [Round], area: Area, yardstick: Yardstick) -> Trend {
     by_round: spells.map(spell => rounded(spell.per_round())),
     earlier: rounded(earlier.per_round()),
     recent: rounded(recent.per_round()),
-    verdict: judge(earlier, recent),
+    verdict: judge(earlier, recent, errors: errors),
   }
 }
 
@@ -81,11 +84,11 @@ fn Spell.variance(self) -> F64 {
   @gains.sum(gain => (F64(gain) - mean) * (F64(gain) - mean)) * scale * scale
 }
 
-fn judge(earlier: Spell, recent: Spell) -> Verdict {
+fn judge(earlier: Spell, recent: Spell, errors: F64 = least_errors) -> Verdict {
   if min(earlier.gains.size, recent.gains.size) < least_shots { return :too_few }
 
   change = recent.per_round() - earlier.per_round()
-  noise = least_errors * (earlier.variance() + recent.variance()).sqrt()
+  noise = errors * (earlier.variance() + recent.variance()).sqrt()
   if change.abs() <= max(noise, least_change) { return :steady }
   if change > 0.0 { :improving } else { :slipping }
 }

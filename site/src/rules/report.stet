@@ -1,0 +1,65 @@
+// Whether a plan worked.
+import ./area { Area, area_of, is_miss }
+import ./gains { Strokes }
+import ./plan { Plan, Sides }
+import ./practice { Game }
+import ./round { Round }
+import ./step { steps_in }
+import ./trend { Verdict }
+
+pub const least_rounds = 2
+
+// Progress asks for more, but here luck has only the one part of the game that she named to try.
+const least_errors = 2.0
+
+// A side's rounds, and its misses and shots in the plan's part of the game.
+pub data Tally { rounds: Int, misses: Int, shots: Int }
+
+pub data Report {
+  before: Tally,
+  during: Tally,
+  hoped_for: Strokes?,
+  gains: Gains?,
+  verdict: Verdict,
+}
+
+// The strokes gained in 18 holes, against a game that's learned from both sides.
+pub data Gains { before: Strokes, during: Strokes }
+
+pub fn Gains.change(self) -> Strokes { @during - @before }
+
+pub fn Report.new(plan: Plan, rounds: [Round]) -> Report {
+  // A figure that needs an empty side is left out, and no other is.
+  claim (result.hoped_for is none) == (result.before.rounds == 0)
+  claim (result.gains is none) == (result.before.rounds == 0 or result.during.rounds == 0)
+
+  // She is never given a verdict from under two rounds on a side.
+  claim if min(result.before.rounds, result.during.rounds) < 2 { result.verdict == :too_few }
+
+  compare(plan, plan.sides(rounds))
+}
+
+// It's given the plan's own rounds, and never the diary.
+fn compare(plan: Plan, sides: Sides) -> Report {
+  (before, during) = (sides.before, sides.during)
+  var report = Report {
+    before: tally(before, plan.area),
+    during: tally(during, plan.area),
+    hoped_for: if before.is_empty() { none } else { Game(before).saving([plan.area], plan.mended) },
+    gains: none,
+    verdict: :too_few,
+  }
+
+  if before.is_empty() or during.is_empty() { return report }
+
+  both = before + during
+  found = trend.trend(both, before.size, plan.area, Game(both).yardstick, least_errors)
+  report.gains = Gains { before: found.earlier, during: found.recent }
+  if min(before.size, during.size) >= least_rounds { report.verdict = found.verdict }
+  report
+}
+
+fn tally(rounds: [Round], area: Area) -> Tally {
+  steps = rounds.flat_map(steps_in).filter(step => area_of(step.from) == area)
+  Tally { rounds: rounds.size, misses: steps.count(is_miss), shots: steps.size }
+}

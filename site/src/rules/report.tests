@@ -1,0 +1,99 @@
+import ./helpers { AnyHole, june, june_round, plan_from, season, short_round }
+
+fn tallies(report: Report) -> Text {
+  [report.before, report.during].map(it => "{it.rounds}: {it.misses} of {it.shots}").join(", ")
+}
+
+test "her putting plan worked" {
+  report = Report(plan_from(4), season())
+  expect tallies(report) == "3: 54 of 135, 5: 10 of 185"
+  expect report.hoped_for is some(saving) and 1.55 <= saving < 1.65
+  expect report.gains == Gains { before: -5.04, during: 2.96 } and report.verdict == :improving
+}
+
+test "her approach shots didn't change" {
+  report = Report(Plan { ..plan_from(4), area: :approach }, season())
+  expect tallies(report) == "3: 9 of 54, 5: 15 of 90"
+  expect report.gains?.change() == 0.00 and report.verdict == :steady
+}
+
+test "a plan that has ended is measured against its own rounds alone" {
+  plan = plan_from(4, last_day: 5)
+  report = Report(plan, season())
+  expect tallies(report) == "3: 54 of 135, 2: 4 of 74"
+  expect report.gains == Gains { before: -3.42, during: 4.58 } and report.verdict == :improving
+
+  expect Report(plan, season().filter(round => round.date != june(7))) == report
+  expect Report(plan, season() + [short_round(9, 18)]) == report
+}
+
+test "it's too soon to say with one round on a side, however large the change" {
+  report = Report(each(plan_from(4, last_day: 4), plan_from(2)), season())
+  expect report.verdict == :too_few and report.gains is not none
+}
+
+test "it's too soon to say until each side has ten shots" {
+  (bunker_shots, verdict) = each((4, Verdict.too_few), (5, Verdict.steady))
+  lines = List.filled(bunker_shots, "140t 15s 2g in"[..]) + List.filled(4, "140t 2g in"[..])
+  enough = List.filled(5, "140t 15s 2g in"[..]) + List.filled(4, "140t 2g in"[..])
+  varied = each(1, 4)
+  rounds = [1, 2, 3, 4].map(day => june_round(if day == varied { lines } else { enough }, day))
+  expect Report(Plan { ..plan_from(3), area: :bunkers }, rounds).verdict == verdict
+}
+
+test "a figure that needs an empty side is left out" {
+  first = Report(plan_from(1), season())
+  expect tallies(first) == "0: 0 of 0, 8: 64 of 320"
+  expect first.hoped_for is none and first.gains is none and first.verdict == :too_few
+
+  last = Report(plan_from(9), season())
+  expect tallies(last) == "8: 64 of 320, 0: 0 of 0"
+  expect last.hoped_for == Game(season()).saving([:putting], 20)
+  expect last.gains is none and last.verdict == :too_few
+}
+
+test "the saving that she hoped for goes by the plan's share" {
+  hoped_for = Report(Plan { ..plan_from(4), mended: 50 }, season()).hoped_for
+  expect hoped_for == Game(season()[..3]).saving([:putting], 50)
+  expect hoped_for != Report(plan_from(4), season()).hoped_for
+}
+
+test "a round counts from its sixth hole, even if she finished none" {
+  picked_up = List.filled(6, "140t 15g 5g x"[..])
+  expect Report(plan_from(4), season() + [june_round(picked_up[..5], 9)])
+    == Report(plan_from(4), season())
+
+  report = Report(plan_from(4), season() + [june_round(picked_up, 9)])
+  expect tallies(report) == "3: 54 of 135, 6: 16 of 191"
+  expect report.gains == Gains { before: -4.50, during: 2.46 }
+}
+
+test "twice the standard error is enough for a plan, and less isn't" {
+  (before, during, verdict) =
+    each((6, 2, Verdict.improving), (2, 6, Verdict.slipping), (5, 2, Verdict.steady))
+  rounds = [1, 2, 3, 4].map(day => short_round(day, if day < 3 { before } else { during }))
+  report = Report(plan_from(3), rounds)
+  expect report.gains?.change().units == 100 * (before - during) and report.verdict == verdict
+}
+
+type Day = Int where 1 <= it <= 16
+
+// A generated round of four or six holes that are alike, and then one other.
+data AnyRound { day: Day, usual: AnyHole, last: AnyHole, is_short: Bool }
+
+fn AnyRound.played(self) -> Round {
+  lines = List.filled(if @is_short { 4 } else { 6 }, @usual.line()) + [@last.line()]
+  june_round(lines.map(line => line[..]), @day)
+}
+
+test "a plan's report is the same in a diary of only its own rounds" (
+  drawn: List<AnyRound>,
+  area: Area,
+  start: Day,
+  length: Day?,
+) {
+  rounds = round.in_order(drawn.map(it => it.played()))
+  plan = Plan { ..plan_from(start, last_day: length.map(days => min(30, start + days - 1))), area }
+  sides = plan.sides(rounds)
+  expect Report(plan, rounds) == Report(plan, sides.before + sides.during)
+}
