@@ -48,6 +48,11 @@ view Page(screen: Screen = :practice, edit hole: Int = 1, edit from: Int? = none
             "{diary.unreadable_count.with_noun("saved round", "saved rounds")} couldn't be read, and so won't be counted."
           </p>
         }
+        if diary.unreadable_plan_count > 0 {
+          <p class="alert warning">
+            "{diary.unreadable_plan_count.with_noun("saved plan", "saved plans")} couldn't be read, and so won't be shown."
+          </p>
+        }
         if diary.is_sample { <SampleNotice/> }
         match screen {
           :practice => <PracticeScreen/>

@@ -1,29 +1,37 @@
-// Her rounds, which are saved in the browser, and the sample that stands in until she has some.
+// Her rounds and plans, which are saved in the browser, and the sample that stands in until she has
+// a round.
 import storage
 import time { Date }
 import widgets/toasts
+import ./rules/area { Area }
 import ./rules/backup
 import ./rules/course { copy_pars }
 import ./rules/hole { Change, Ending }
+import ./rules/plan { Plan, latest_first }
+import ./rules/practice { Percent }
 import ./rules/round { Length, Par, Round, blank_round, in_order }
 import ./rules/sample
 import ./rules/shorthand
 import ./rules/shot { Surface }
 
-// Each round is a record of its own, so two tabs can work on different rounds at once.
+// Each round and plan is a record of its own, so two tabs can work on different ones at once.
 live saved = storage.records<Round>("rounds")
+live saved_plans = storage.records<Plan>("plans")
 
 // The sample can be changed like any diary, but is never saved.
 var samples = Map.of(sample.sample_season(), round => (round.id, round))
+var sample_plans = Map<Text, Plan>()
 var is_sample_chosen = false
 
-pub live is_loading = @saved.is_loading
+pub live is_loading = @saved.is_loading or @saved_plans.is_loading
 
-// The browser refused the latest read, so `own_rounds` may lack rounds, or have old copies of them.
-pub live is_unavailable = @saved.is_unavailable
+// The browser refused the latest read, so some of her rounds or plans may be missing or out of date.
+pub live is_unavailable = @saved.is_unavailable or @saved_plans.is_unavailable
 
 pub live unreadable_count = @saved.unreadable.size
+pub live unreadable_plan_count = @saved_plans.unreadable.size
 pub live own_rounds = in_order(@saved.all.values())
+pub live own_plans = latest_first(@saved_plans.all.values())
 pub live is_empty = not @is_unavailable and @saved.all.is_empty()
 pub live is_sample = @is_sample_chosen or @is_empty
 
@@ -34,11 +42,15 @@ pub live can_be_shown = not @is_loading and (@is_sample or not @is_unavailable)
 // The rounds that the page is showing, oldest first.
 pub live rounds = if @is_sample { in_order(@samples.values()) } else { @own_rounds }
 
+pub live plans = if @is_sample { latest_first(@sample_plans.values()) } else { @own_plans }
+
 pub fn show_sample(is_shown: Bool) { @is_sample_chosen = is_shown }
+
+fn new_id() -> Text { "{Clock.now().ms()}-{Random.below(1_000_000)}" }
 
 // A new round is always her own, even while the sample is showing. Returns its id.
 pub fn start_round(course: Str, date: Date, length: Length) -> Text {
-  id = "{Clock.now().ms()}-{Random.below(1_000_000)}"
+  id = new_id()
   var round = blank_round(id, course, date, length)
   copy_pars(edit round, @own_rounds)
   @saved.set(id, round)
@@ -99,6 +111,12 @@ pub action delete_round(round: Round) {
   if await toasts.show_with_button("Deleted the round at {round.course}.", "Undo") {
     if was_sample { @samples[round.id] = round } else { @saved.set(round.id, round) }
   }
+}
+
+// A plan belongs to the season that's showing.
+pub fn start_plan(area: Area, mended: Percent, start: Date) {
+  plan = Plan { id: new_id(), area, mended, start }
+  if @is_sample { @sample_plans[plan.id] = plan } else { @saved_plans.set(plan.id, plan) }
 }
 
 // Returns how many rounds were added, or none if there's no telling which are missing.

@@ -1,5 +1,6 @@
 import json
 import test_tabs { BrowserTab, css, open_tab }
+import ./rules/plan { Plan }
 import ./rules/round { Round }
 
 // Opens the page in a browser that has these rounds saved.
@@ -11,6 +12,27 @@ pub fn open_diary(rounds: [Round], address: Str = "/") -> BrowserTab {
 
   tab.visit(address)
   tab
+}
+
+// Opens Progress in a browser that has these rounds and plans saved.
+pub fn open_plans(rounds: [Round], plans: [Plan]) -> BrowserTab {
+  tab = open_diary(rounds)
+  for plan in plans { tab.store_file("plans/{plan.id}", json.encode(plan).bytes) }
+  tab.visit("/?screen=progress")
+  tab
+}
+
+// Starts on Practice, and ends on Progress.
+pub fn start_plan(tab: BrowserTab, start: Str, area: Str? = none) {
+  tab.click("Start a plan")
+  if area is some(label) { tab.type("Part of the game", label) }
+  tab.type("Start date", start)
+  tab.click("Start")
+}
+
+// What the plans say, in the order that they're listed.
+pub fn plan_lines(tab: BrowserTab) -> List<Text> {
+  tab.texts(css(".plan :is(h3, .badge, .dates, .result, .hope, dd)"))
 }
 
 pub fn start_round(tab: BrowserTab, course: Str, holes: Str = "18") {

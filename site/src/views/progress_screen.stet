@@ -4,7 +4,9 @@ import ../analysis
 import ../diary
 import ../rules/round { Round }
 import ../rules/trend { Trend, Verdict, comparable, count_earlier, least_holes, least_rounds }
+import ./plan_list { PlanList }
 import ./trend_chart { TrendChart, shared_limit }
+import ./verdict_badge { VerdictBadge }
 import ./words { signed }
 
 pub view ProgressScreen() {
@@ -34,6 +36,7 @@ pub view ProgressScreen() {
           "Each dot is a round's strokes gained on your usual game, scaled to 18 holes, so higher is better."
         </p>
       </hgroup>
+      if not diary.plans.is_empty() { <a class="button" href="#plans">"See your plans"</a> }
     </header>
     <div class="trends">
       for trend in analysis.trends {
@@ -44,13 +47,14 @@ pub view ProgressScreen() {
       "A change is only called one when it's more than luck would usually explain."
     </p>
   }
+  <PlanList/>
 }
 
 view TrendCard(trend: Trend, rounds: List<Round>, limit: Int) {
   <article class="card stack">
     <div class="row">
       <h2>{trend.area.label}</h2>
-      <VerdictBadge verdict={trend.verdict}/>
+      <VerdictBadge verdict={trend.verdict} too_few="Too few shots"/>
     </div>
     <p class="change">
       <strong>{signed(trend.change())}</strong>
@@ -58,15 +62,6 @@ view TrendCard(trend: Trend, rounds: List<Round>, limit: Int) {
     </p>
     <TrendChart trend={trend} rounds={rounds} limit={limit}/>
   </article>
-}
-
-view VerdictBadge(verdict: Verdict) {
-  match verdict {
-    :improving => <span class="badge end success"><Icon name={icons.trending_up}/>"Improving"</span>
-    :slipping => <span class="badge end danger"><Icon name={icons.trending_down}/>"Slipping"</span>
-    :steady => <span class="badge end">"No clear change"</span>
-    :too_few => <span class="badge end">"Too few shots"</span>
-  }
 }
 
 fn headline(trends: [Trend]) -> Text {

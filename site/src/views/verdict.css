@@ -25,6 +25,8 @@ h1 em { display: block; color: #f3d477; }
 }
 
 .hunch select { width: auto; }
+.start-plan { justify-self: start; background: #f3d477; color: #0f3527; font-weight: 600; }
+.start-plan:hover { background: #f8e3a3; }
 
 .landscape { position: absolute; right: 0; bottom: 0; margin: 0; width: min(34rem, 48%); }
 .sun { fill: #f3d477; opacity: 0.16; }

@@ -3,9 +3,11 @@ import ../analysis
 import ../rules/area { Area }
 import ../rules/practice { Confidence }
 import ./chosen_rounds { AllRoundsButton }
+import ./plan_dialog { PlanDialog }
 import ./words { tenths }
 
 pub view Verdict() {
+  var is_planning = false
   live best = analysis.game.best_practice(analysis.mended)
 
   <section class="verdict">
@@ -35,8 +37,10 @@ pub view Verdict() {
           for area in Area.all { <option value={area.name}>{area.label}</option> }
         </select>
       </label>
+      <button class="start-plan" on.click={@is_planning = true}>"Start a plan"</button>
     </div>
   </section>
+  if @is_planning { <PlanDialog advised={@best} on.close={@is_planning = false}/> }
 }
 
 view Advice(best: Area) {

@@ -1,0 +1,53 @@
+// The form that starts a practice plan.
+import locale
+import router
+import widgets/dialog { Dialog }
+import ../analysis
+import ../diary
+import ../rules/area { Area }
+
+// `advised` is none when there's no advice yet.
+pub view PlanDialog(advised: Area?, on.close) {
+  var area = advised
+  var start = locale.local_date(Clock.now())
+  var problem = ""
+
+  fn save() {
+    part = @area else {
+      @problem = "Choose a part of the game."
+      return
+    }
+
+    day = @start else {
+      @problem = "Give the day that it starts."
+      return
+    }
+
+    diary.start_plan(part, analysis.mended, day)
+    on.close()
+    router.push("?screen=progress#plans")
+  }
+
+  <Dialog aria-label="Start a plan" on.close={on.close()}>
+    <form on.submit={save()}>
+      <h2>"Start a plan"</h2>
+      <label>
+        "Part of the game"
+        <select value={edit @area}>
+          if advised is none { <option value="">"Choose one"</option> }
+          for part in Area.all { <option value={part.name}>{part.label}</option> }
+        </select>
+      </label>
+      <label>"Start date" <input type="date" value={edit @start}/></label>
+      <p class="muted">
+        "Your aim is to fix {analysis.mended}% of your misses there. Progress will compare your rounds from that day with those before it."
+        if diary.is_sample { " This plan is for the sample season, and won't be saved." }
+      </p>
+      if not @problem.is_empty() { <p class="danger" role="alert">{@problem}</p> }
+      <footer>
+        <button type="button" on.click={on.close()}>"Cancel"</button>
+        <button class="primary">"Start"</button>
+      </footer>
+    </form>
+  </Dialog>
+}

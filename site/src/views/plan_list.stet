@@ -1,0 +1,83 @@
+// Her practice plans, and whether each has worked.
+import locale
+import ../diary
+import ../rules/plan { Plan, most_before }
+import ../rules/report { Report, Tally, least_rounds }
+import ../rules/trend { least_holes, least_shots }
+import ./verdict_badge { VerdictBadge }
+import ./words { signed, tenths }
+
+pub view PlanList() {
+  <section id="plans" tabindex="-1">
+    <hgroup>
+      <h2>"Your practice plans"</h2>
+      <p>
+        if diary.plans.is_empty() {
+          "You have none yet. Start one from Practice, and see here whether it worked."
+        } else {
+          "Each compares its rounds with up to {most_before} before it, counting those of {least_holes} holes or more. "
+          "Its strokes gained are against a game learned from just those rounds, so they can differ from a chart's."
+        }
+      </p>
+    </hgroup>
+    if not diary.plans.is_empty() {
+      <ul class="plans">
+        for plan in diary.plans key plan.id { <PlanCard plan={plan}/> }
+      </ul>
+    }
+  </section>
+}
+
+view PlanCard(plan: Plan) {
+  live report = Report(plan, diary.rounds)
+
+  <li class="plan card stack">
+    <div>
+      <div class="row">
+        <h3>{plan.area.label}</h3>
+        <VerdictBadge verdict={@report.verdict} too_few="Too soon to say"/>
+      </div>
+      <p class="dates muted">{dates(plan)}</p>
+    </div>
+    if @report.gains is some(gains) {
+      <p class="result">
+        <strong>{signed(gains.change())}</strong>
+        " a round, from {signed(gains.before)} to {signed(gains.during)}"
+      </p>
+    }
+    <p class="hope">
+      if @report.hoped_for is some(saving) {
+        "You hoped to save " <strong>{tenths(saving)}</strong>
+        " a round, by fixing {plan.mended}% of your misses."
+      } else {
+        "You aimed to fix {plan.mended}% of your misses."
+      }
+    </p>
+    <dl class="sides">
+      <Side name="Before" tally={@report.before}/>
+      <Side name="During" tally={@report.during}/>
+    </dl>
+    if @report.verdict == :too_few {
+      <p class="muted">
+        "A verdict needs {least_rounds} rounds on each side, and {least_shots} of these shots."
+      </p>
+    }
+  </li>
+}
+
+view Side(name: Str, tally: Tally) {
+  <div>
+    <dt>{name}</dt>
+    if tally.rounds == 0 {
+      <dd>"No rounds"</dd>
+    } else {
+      <dd>{tally.rounds.with_noun("round", "rounds")}</dd>
+      <dd>"Missed {tally.misses.with_commas()} of {tally.shots.with_commas()}"</dd>
+    }
+  </div>
+}
+
+fn dates(plan: Plan) -> Text {
+  last = plan.last_day else return "From {locale.date(plan.start)}"
+  "{locale.date(plan.start)} to {locale.date(last)}"
+}
