@@ -119,6 +119,28 @@ pub fn start_plan(area: Area, mended: Percent, start: Date) {
   if @is_sample { @sample_plans[plan.id] = plan } else { @saved_plans.set(plan.id, plan) }
 }
 
+// Returns false, and changes nothing, if the day is before the plan's start.
+pub fn set_last_day(id: Str, day: Date?) -> Bool {
+  var is_allowed = true
+  if not @is_sample {
+    @saved_plans.change(id, plan => is_allowed = plan.set_last_day(day))
+  } else if edit @sample_plans.get(id) is some(plan) {
+    is_allowed = plan.set_last_day(day)
+  }
+
+  is_allowed
+}
+
+pub action delete_plan(plan: Plan) {
+  overlap if running
+
+  was_sample = copy @is_sample
+  if was_sample { _ = @sample_plans.swap_remove(plan.id) } else { @saved_plans.remove(plan.id) }
+  if await toasts.show_with_button("Deleted the {plan.area.label.lower_ascii()} plan.", "Undo") {
+    if was_sample { @sample_plans[plan.id] = plan } else { @saved_plans.set(plan.id, plan) }
+  }
+}
+
 // Returns how many rounds were added, or none if there's no telling which are missing.
 pub fn restore(backed_up: [Round]) -> Int? {
   if @is_unavailable { return none }

@@ -30,6 +30,13 @@ pub fn start_plan(tab: BrowserTab, start: Str, area: Str? = none) {
   tab.click("Start")
 }
 
+// The page has to have just one plan.
+pub fn set_last_day(tab: BrowserTab, day: Str) {
+  tab.click(css(".plan button", showing: "last day"))
+  tab.type("Last day", day)
+  tab.click("Save")
+}
+
 // What the plans say, in the order that they're listed.
 pub fn plan_lines(tab: BrowserTab) -> List<Text> {
   tab.texts(css(".plan :is(h3, .badge, .dates, .result, .hope, dd)"))

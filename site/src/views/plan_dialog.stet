@@ -1,10 +1,12 @@
-// The form that starts a practice plan.
+// The forms that start a practice plan, and give it a last day.
 import locale
 import router
+import time { Date }
 import widgets/dialog { Dialog }
 import ../analysis
 import ../diary
 import ../rules/area { Area }
+import ../rules/plan { Plan }
 
 // `advised` is none when there's no advice yet.
 pub view PlanDialog(advised: Area?, on.close) {
@@ -47,6 +49,35 @@ pub view PlanDialog(advised: Area?, on.close) {
       <footer>
         <button type="button" on.click={on.close()}>"Cancel"</button>
         <button class="primary">"Start"</button>
+      </footer>
+    </form>
+  </Dialog>
+}
+
+pub view LastDayDialog(plan: Plan, on.close) {
+  var last_day = plan.last_day
+  var is_refused = false
+
+  fn save(day: Date?) {
+    if diary.set_last_day(plan.id, day) { on.close() } else { @is_refused = true }
+  }
+
+  <Dialog aria-label="The plan's last day" on.close={on.close()}>
+    <form on.submit={save(@last_day)}>
+      <h2>"The plan's last day"</h2>
+      <label>"Last day" <input type="date" value={edit @last_day}/></label>
+      <p class="muted">"Rounds after that day won't count. With none, the plan stays open."</p>
+      if @is_refused {
+        <p class="danger" role="alert">
+          "The last day can't be before the start, which is {locale.date(plan.start)}."
+        </p>
+      }
+      <footer>
+        if plan.last_day is not none {
+          <button type="button" class="ghost" on.click={save(none)}>"Clear it"</button>
+        }
+        <button type="button" on.click={on.close()}>"Cancel"</button>
+        <button class="primary">"Save"</button>
       </footer>
     </form>
   </Dialog>

@@ -1,9 +1,12 @@
 // Her practice plans, and whether each has worked.
+import icons { Icon }
 import locale
+import ../analysis
 import ../diary
 import ../rules/plan { Plan, most_before }
 import ../rules/report { Report, Tally, least_rounds }
 import ../rules/trend { least_holes, least_shots }
+import ./plan_dialog { LastDayDialog }
 import ./verdict_badge { VerdictBadge }
 import ./words { signed, tenths }
 
@@ -62,7 +65,30 @@ view PlanCard(plan: Plan) {
         "A verdict needs {least_rounds} rounds on each side, and {least_shots} of these shots."
       </p>
     }
+    <PlanButtons plan={plan}/>
   </li>
+}
+
+view PlanButtons(plan: Plan) {
+  var is_ending = false
+
+  <div class="buttons stack">
+    <a class="button" href="?screen=practice" on.click={analysis.choose(:since(plan.start))}>
+      "Learn from rounds since {locale.date(plan.start)}"
+    </a>
+    <div class="row">
+      <button class="ghost" on.click={@is_ending = true}>
+        <Icon name={icons.calendar}/>
+        if plan.last_day is none { "Give it a last day" } else { "Change its last day" }
+      </button>
+      <button class="ghost end" on.click={diary.delete_plan(plan)}>
+        <Icon name={icons.trash}/>"Delete"
+      </button>
+    </div>
+  </div>
+  if @is_ending {
+    <LastDayDialog plan={plan} on.close={@is_ending = false}/>
+  }
 }
 
 view Side(name: Str, tally: Tally) {

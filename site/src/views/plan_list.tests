@@ -1,5 +1,5 @@
 import test_tabs { css, open_tab, wait }
-import ../helpers { log, open_diary, open_plans, plan_lines, start_plan }
+import ../helpers { log, open_diary, open_plans, plan_lines, start_plan, usual_18 }
 import ../rules/helpers as golf
 
 with test_tabs
@@ -122,4 +122,39 @@ test "a saved plan that can't be read is reported, and the others still show" {
   tab.reload()
   expect tab.is_visible("1 saved plan couldn't be read, and so won't be shown.")
   expect plan_lines(tab) == worked
+}
+
+test "one press chooses the rounds since a plan's start, past its last day, and opens Practice" {
+  tab = open_plans(golf.season(), [golf.plan_from(4, last_day: each(none, some(5)))])
+  tab.click("Learn from rounds since Jun 4, 2026")
+  expect tab.texts(css("h1")) == ["Start here. Practice your approach shots."]
+  expect usual_18(tab) == "58.0" and tab.texts(css(".chosen")) == ["That's 5 of your 8 rounds."]
+  expect tab.value("First day to learn from") == "2026-06-04"
+}
+
+test "a deleted plan stays deleted, unless she presses Undo" {
+  tab = open_plans(golf.season(), [golf.plan_from(4), golf.plan_from(1)])
+  tab.click(css(".plan:first-child button", text: "Delete"))
+  expect tab.texts(css(".dates")) == ["From Jun 1, 2026"]
+
+  is_undone = each(false, true)
+  if is_undone { tab.click("Undo") }
+  wait(1s)
+  tab.reload()
+  expect tab.count(css(".plan")) == 1 + Int(is_undone)
+  expect (plan_lines(tab).starts_with(worked)) == is_undone
+}
+
+test "on a phone, a new plan is brought into view, and its press opens Practice at the top" {
+  tab = open_diary(golf.season())
+  tab.resize(360, 740)
+  start_plan(tab, "2026-06-04")
+  wait(1s)
+  expect 0.0 < tab.bounding_box(css(".plan h3")).y < 500.0
+  expect not tab.overflows_horizontally(css("html"))
+
+  tab.click("Learn from rounds since Jun 4, 2026")
+  wait(1s)
+  expect 0.0 < tab.bounding_box("Learn from").y < 200.0
+  expect not tab.overflows_horizontally(css("html"))
 }
