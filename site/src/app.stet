@@ -106,7 +106,7 @@ view UnavailableNotice() {
     <div class="row">
       <button on.click={Nav.reload()}>"Try again"</button>
       // These may include changes that the browser wouldn't save either.
-      if not diary.own_rounds.is_empty() {
+      if diary.has_own_data {
         <button on.click={backup_section.download()}>"Download what this tab has"</button>
       }
       if not diary.is_sample {

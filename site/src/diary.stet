@@ -4,7 +4,7 @@ import storage
 import time { Date }
 import widgets/toasts
 import ./rules/area { Area }
-import ./rules/backup
+import ./rules/backup { Backup }
 import ./rules/course { copy_pars }
 import ./rules/hole { Change, Ending }
 import ./rules/plan { Plan, latest_first }
@@ -32,6 +32,7 @@ pub live unreadable_count = @saved.unreadable.size
 pub live unreadable_plan_count = @saved_plans.unreadable.size
 pub live own_rounds = in_order(@saved.all.values())
 pub live own_plans = latest_first(@saved_plans.all.values())
+pub live has_own_data = not (@own_rounds.is_empty() and @own_plans.is_empty())
 pub live is_empty = not @is_unavailable and @saved.all.is_empty()
 pub live is_sample = @is_sample_chosen or @is_empty
 
@@ -141,12 +142,16 @@ pub action delete_plan(plan: Plan) {
   }
 }
 
-// Returns how many rounds were added, or none if there's no telling which are missing.
-pub fn restore(backed_up: [Round]) -> Int? {
+pub data Added { rounds: Int, plans: Int }
+
+// Returns none if there's no telling what's missing.
+pub fn restore(file: Backup) -> Added? {
   if @is_unavailable { return none }
 
-  missing = backup.missing_rounds(backed_up, @own_rounds)
-  for round in missing { @saved.set(round.id, round) }
+  new_rounds = backup.missing(file.golf_rounds, @own_rounds, round => round.id)
+  new_plans = backup.missing(file.practice_plans, @own_plans, plan => plan.id)
+  for round in new_rounds { @saved.set(round.id, round) }
+  for plan in new_plans { @saved_plans.set(plan.id, plan) }
   @is_sample_chosen = false
-  missing.size
+  Added { rounds: new_rounds.size, plans: new_plans.size }
 }

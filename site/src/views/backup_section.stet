@@ -10,7 +10,7 @@ action restore(file: File) {
   queue if running
 
   text = await Files.read_text(file) else ""
-  rounds = backup.read(text) else {
+  backed_up = backup.read(text) else {
     toasts.show(
       "That isn't a backup from this page, or it's damaged. Nothing was changed.",
       kind: :error,
@@ -18,7 +18,7 @@ action restore(file: File) {
     return
   }
 
-  added = diary.restore(rounds) else {
+  added = diary.restore(backed_up) else {
     toasts.show(
       "A backup has to wait until your diary can be read. Nothing was changed.",
       kind: :error,
@@ -26,17 +26,19 @@ action restore(file: File) {
     return
   }
 
-  toasts.show(
-    if added == 0 {
-      "That backup has no rounds that you don't."
-    } else {
-      "Added {added.with_noun("round", "rounds")}."
-    }
-  )
+  (rounds, plans) =
+    (added.rounds.with_noun("round", "rounds"), added.plans.with_noun("plan", "plans"))
+  toasts.show(match (added.rounds, added.plans) {
+    (0, 0) if backed_up.practice_plans.is_empty() => "That backup has no rounds that you don't."
+    (0, 0) => "That backup has no rounds or plans that you don't."
+    (_, 0) => "Added {rounds}."
+    (0, _) => "Added {plans}."
+    else => "Added {rounds} and {plans}."
+  })
 }
 
 pub fn download() {
-  Files.download(File([backup.write(diary.own_rounds)], "golf-diary.json"))
+  Files.download(File([backup.write(diary.own_rounds, diary.own_plans)], "golf-diary.json"))
 }
 
 pub view BackupSection() {
@@ -44,11 +46,11 @@ pub view BackupSection() {
     <hgroup>
       <h2>"Your diary lives in this browser"</h2>
       <p>
-        "Keep a backup, or use one to move to another device. Restoring adds the rounds that are missing, and changes no others."
+        "Keep a backup, or use one to move to another device. Restoring adds the rounds and plans that are missing, and changes no others."
       </p>
     </hgroup>
     <div class="row">
-      <button disabled={diary.own_rounds.is_empty()} on.click={download()}>
+      <button disabled={not diary.has_own_data} on.click={download()}>
         <Icon name={icons.download}/>"Download a backup"
       </button>
       <FileButton
