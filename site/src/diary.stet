@@ -20,12 +20,13 @@ live saved_plans = storage.records<Plan>("plans")
 
 // The sample can be changed like any diary, but is never saved.
 var samples = Map.of(sample.sample_season(), round => (round.id, round))
-var sample_plans = Map<Text, Plan>()
+var sample_plans = Map.of([sample.sample_plan], plan => (plan.id, plan))
 var is_sample_chosen = false
 
 pub live is_loading = @saved.is_loading or @saved_plans.is_loading
 
-// The browser refused the latest read, so some of her rounds or plans may be missing or out of date.
+// The browser refused the latest read, so some of her rounds or plans may be missing or out of
+// date.
 pub live is_unavailable = @saved.is_unavailable or @saved_plans.is_unavailable
 
 pub live unreadable_count = @saved.unreadable.size

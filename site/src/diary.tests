@@ -1,7 +1,7 @@
 // Her own rounds are kept, and the sample never gets in among them.
 import json
 import test_tabs { BrowserTab, css, open_tab, wait }
-import ./helpers { cells, log, marks, open_diary }
+import ./helpers { cells, log, marks, open_diary, open_plans }
 import ./rules/helpers as golf
 
 with test_tabs
@@ -115,4 +115,53 @@ test "a round is said to be missing only if it has gone, whichever season is sho
   tab.back()
   expect tab.address().ends_with(id)
   expect (tab.texts(css("h1")) == ["That round isn't here"]) == (id == "gone")
+}
+
+test "the sample has a plan that's improving" {
+  tab = open_tab("/?screen=progress")
+  expect tab.texts(css(".plan :is(h3, .badge)")) == ["Short game", "Improving"]
+}
+
+test "the sample's plans can be changed, and are never saved or mixed with hers" {
+  set_time_limit(120s)
+  tab = open_plans(golf.season(), [golf.plan_from(4)])
+  tab.click("Rounds")
+  tab.click("Look at the sample season")
+  tab.click("Progress")
+  helpers.set_last_day(tab, "2026-09-01")
+  tab.click("Practice")
+  helpers.start_plan(tab, "2026-05-01")
+  expect tab.texts(css(".dates")) == ["Jun 15, 2026 to Sep 1, 2026", "From May 1, 2026"]
+
+  // Undo puts a plan back where it came from, whichever season is showing by then.
+  tab.click(css(".plan:first-child button", text: "Delete"))
+  tab.click("Back to my diary")
+  tab.click("Undo")
+  expect tab.texts(css(".dates")) == ["From Jun 4, 2026"]
+  tab.click("Rounds")
+  tab.click("Look at the sample season")
+  tab.click("Progress")
+  expect tab.count(css(".plan")) == 2
+  tab.click("Rounds")
+  tab.click("Download a backup")
+  expect backup.read(tab.downloads()[0].text())?.practice_plans == [golf.plan_from(4)]
+
+  wait(1s)
+  tab.reload()
+  tab.click("Look at the sample season")
+  tab.click("Progress")
+  expect tab.texts(css(".dates")) == ["From Jun 15, 2026"]
+  tab.click("Back to my diary")
+  expect tab.texts(css(".dates")) == ["From Jun 4, 2026"]
+}
+
+test "her first round takes neither a plan nor the choice from the sample" {
+  tab = open_tab("/?screen=progress")
+  tab.click("Learn from rounds since Jun 15, 2026")
+  helpers.start_plan(tab, "2026-05-01")
+  helpers.start_round(tab, "Heath")
+  tab.click("Progress")
+  expect tab.count(css(".plan")) == 0
+  tab.click("Practice")
+  expect tab.value("Learn from") == "everything"
 }

@@ -3,6 +3,7 @@
 import random { Rng }
 import time { Date }
 import ./hole { Change, Hole }
+import ./plan { Plan }
 import ./round { CardHole, Round }
 import ./shot { Shot, Surface, max_distance }
 
@@ -26,6 +27,13 @@ const courses: List<Course> = [
     ],
   },
 ]
+
+pub const sample_plan = Plan {
+  id: "sample-plan",
+  area: :short_game,
+  mended: 30,
+  start: Date { year: 2026, month: 6, day: 15 },
+}
 
 pub fn sample_season() -> List<Round> {
   var rng = random.new(seed), rounds = List<Round>()
