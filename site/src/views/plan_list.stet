@@ -19,7 +19,7 @@ pub view PlanList() {
           "You have none yet. Start one from Practice, and see here whether it worked."
         } else {
           "Each compares its rounds with up to {most_before} before it, counting those of {least_holes} holes or more. "
-          "Its strokes gained are against a game learned from just those rounds, so they can differ from a chart's."
+          "Its figure is the change in strokes gained in 18 holes, against a game learned from just those rounds, so it can differ from a chart's."
         }
       </p>
     </hgroup>
@@ -62,7 +62,7 @@ view PlanCard(plan: Plan) {
     </dl>
     if @report.verdict == :too_few {
       <p class="muted">
-        "A verdict needs {least_rounds} rounds on each side, and {least_shots} of these shots."
+        "A verdict needs {least_rounds} rounds and {least_shots} of these shots on each side."
       </p>
     }
     <PlanButtons plan={plan}/>
@@ -72,16 +72,18 @@ view PlanCard(plan: Plan) {
 view PlanButtons(plan: Plan) {
   var is_ending = false
 
+  name = "{plan.area.label}, {dates(plan)}"
+
   <div class="buttons stack">
     <a class="button" href="?screen=practice" on.click={analysis.choose(:since(plan.start))}>
       "Learn from rounds since {locale.date(plan.start)}"
     </a>
     <div class="row">
-      <button class="ghost" on.click={@is_ending = true}>
+      <button class="ghost" aria-description={name} on.click={@is_ending = true}>
         <Icon name={icons.calendar}/>
         if plan.last_day is none { "Give it a last day" } else { "Change its last day" }
       </button>
-      <button class="ghost end" on.click={diary.delete_plan(plan)}>
+      <button class="ghost end" aria-description={name} on.click={diary.delete_plan(plan)}>
         <Icon name={icons.trash}/>"Delete"
       </button>
     </div>
