@@ -30,21 +30,29 @@ pub fn june_round(lines: [Str], day: Int) -> Round {
 
 // Eighteen short holes on a day in June. Those after the three-putts and missed greens are good.
 pub fn short_round(day: Int, three_putts: Int, missed_greens: Int = 0) -> Round {
-  poor =
-    List.filled(three_putts, "140t 15g 5g 2g in"[..])
-      + List.filled(missed_greens, "140t 30r 15g 2g in"[..])
+  poor = List.filled(three_putts, "140t 15g 5g 2g in"[..])
+    + List.filled(missed_greens, "140t 30r 15g 2g in"[..])
   june_round(poor + List.filled(18 - poor.size, "140t 15g 2g in"[..]), day)
 }
 
 // A round a day from June 1 to 8. She scores 66 three times, and then mends her putting and scores
 // 58.
 pub fn season() -> List<Round> {
-  List.filled_by(8, index => short_round(index + 1, if index < 3 { 9 } else { 1 }, missed_greens: 3))
+  List.filled_by(
+    8,
+    index => short_round(index + 1, if index < 3 { 9 } else { 1 }, missed_greens: 3),
+  )
 }
 
 // A putting plan, between these days in June.
 pub fn plan_from(start: Int, last_day: Int? = none) -> Plan {
-  Plan { id: "plan-{start}", area: :putting, mended: 20, start: june(start), last_day: last_day.map(june) }
+  Plan {
+    id: "plan-{start}",
+    area: :putting,
+    mended: 20,
+    start: june(start),
+    last_day: last_day.map(june),
+  }
 }
 
 pub fn days_of(rounds: [Round]) -> List<Int> { rounds.map(round => round.date.day) }

@@ -58,6 +58,21 @@ pub fn Plan.sides(self, rounds: [Round]) -> Sides {
   }
 }
 
+// Adding or deleting a round that's too short, or is after the last day, changes neither side.
+pub proof fn others_dont_count(
+  plan: Plan,
+  earlier: [Round],
+  other: Round,
+  later: [Round],
+  diary: [Round],
+  without: [Round],
+) {
+  require diary == earlier + [other] + later and without == earlier + later
+  require count_played(other) < 6 or (plan.last_day is some(last) and last < other.date)
+
+  claim plan.sides(diary) == plan.sides(without)
+}
+
 fn Plan.covers(self, day: Date) -> Bool { @start <= day <= (@last_day else day) }
 
 spec fn is_in_span(plan: Plan, day: Date) -> Bool {

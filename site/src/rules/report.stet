@@ -29,6 +29,9 @@ pub data Gains { before: Strokes, during: Strokes }
 pub fn Gains.change(self) -> Strokes { @during - @before }
 
 pub fn Report.new(plan: Plan, rounds: [Round]) -> Report {
+  claim result.before.rounds == plan.sides(rounds).before.size
+  claim result.during.rounds == plan.sides(rounds).during.size
+
   // A figure that needs an empty side is left out, and no other is.
   claim (result.hoped_for is none) == (result.before.rounds == 0)
   claim (result.gains is none) == (result.before.rounds == 0 or result.during.rounds == 0)
@@ -37,6 +40,15 @@ pub fn Report.new(plan: Plan, rounds: [Round]) -> Report {
   claim if min(result.before.rounds, result.during.rounds) < 2 { result.verdict == :too_few }
 
   compare(plan, plan.sides(rounds))
+}
+
+// Two diaries that give a plan the same rounds give it the same report, whatever else they hold.
+pub proof fn own_rounds_decide(plan: Plan, one: [Round], other: [Round]) {
+  require identical(plan.sides(one), plan.sides(other))
+
+  claim if Report(plan, one) returns first and Report(plan, other) returns second {
+    first == second
+  }
 }
 
 // It's given the plan's own rounds, and never the diary.

@@ -40,7 +40,9 @@ pub view Verdict() {
       <button class="start-plan" on.click={@is_planning = true}>"Start a plan"</button>
     </div>
   </section>
-  if @is_planning { <PlanDialog advised={@best} on.close={@is_planning = false}/> }
+  if @is_planning {
+    <PlanDialog advised={@best} on.close={@is_planning = false}/>
+  }
 }
 
 view Advice(best: Area) {
