@@ -143,16 +143,13 @@ pub action delete_plan(plan: Plan) {
   }
 }
 
-pub data Added { rounds: Int, plans: Int }
-
-// Returns none if there's no telling what's missing.
-pub fn restore(file: Backup) -> Added? {
+// Returns what was added, or none if there's no telling what's missing.
+pub fn restore(backed_up: Backup) -> Backup? {
   if @is_unavailable { return none }
 
-  new_rounds = backup.missing(file.golf_rounds, @own_rounds, round => round.id)
-  new_plans = backup.missing(file.practice_plans, @own_plans, plan => plan.id)
-  for round in new_rounds { @saved.set(round.id, round) }
-  for plan in new_plans { @saved_plans.set(plan.id, plan) }
+  missing = backed_up.missing_from(@own_rounds, @own_plans)
+  for round in missing.golf_rounds { @saved.set(round.id, round) }
+  for plan in missing.practice_plans { @saved_plans.set(plan.id, plan) }
   @is_sample_chosen = false
-  Added { rounds: new_rounds.size, plans: new_plans.size }
+  missing
 }

@@ -20,24 +20,41 @@ pub proof fn reads_back(rounds: [Round], plans: [Plan]) {
 }
 
 // Restoring only adds, so an old backup can't undo what she has logged or changed since.
-pub fn missing<T: Equal + Copy + Owned>(
+pub fn Backup.missing_from(self, rounds: [Round], plans: [Plan]) -> Backup {
+  claim are_missing(result.golf_rounds, @golf_rounds, rounds, round => round.id)
+  claim are_missing(result.practice_plans, @practice_plans, plans, plan => plan.id)
+
+  Backup {
+    golf_rounds: missing(@golf_rounds, rounds, round => round.id),
+    practice_plans: missing(@practice_plans, plans, plan => plan.id),
+  }
+}
+
+// Each that's found is in the file and not the diary. None is left out, and none is added twice.
+spec fn are_missing<T: Equal>(
+  found: [T],
+  backed_up: [T],
+  present: [T],
+  id_of: fn(T) -> Text,
+) -> Bool {
+  every item in found {
+    backed_up.has(item) and every other in present { id_of(other) != id_of(item) }
+  }
+    and every item in backed_up {
+      present.any(other => id_of(other) == id_of(item))
+        or found.any(added => id_of(added) == id_of(item))
+    }
+    and every later in 0..found.size {
+      every earlier in 0..later { id_of(found[earlier]) != id_of(found[later]) }
+    }
+}
+
+fn missing<T: Equal + Copy + Owned>(
   backed_up: [T],
   present: [T],
   id_of: pure fn(T) -> Text,
 ) -> List<T> {
-  claim every item in result {
-    backed_up.has(item) and every other in present { id_of(other) != id_of(item) }
-  }
-
-  // Nothing in the file is left out, and nothing is added twice.
-  claim every item in backed_up {
-    present.any(other => id_of(other) == id_of(item))
-      or result.any(added => id_of(added) == id_of(item))
-  }
-
-  claim every later in 0..result.size {
-    every earlier in 0..later { id_of(result[earlier]) != id_of(result[later]) }
-  }
+  claim are_missing(result, backed_up, present, id_of)
 
   var found = List<T>()
   for item in backed_up {

@@ -26,14 +26,13 @@ action restore(file: File) {
     return
   }
 
-  (rounds, plans) =
-    (added.rounds.with_noun("round", "rounds"), added.plans.with_noun("plan", "plans"))
-  toasts.show(match (added.rounds, added.plans) {
+  (rounds, plans) = (added.golf_rounds.size, added.practice_plans.size)
+  toasts.show(match (rounds, plans) {
     (0, 0) if backed_up.practice_plans.is_empty() => "That backup has no rounds that you don't."
     (0, 0) => "That backup has no rounds or plans that you don't."
-    (_, 0) => "Added {rounds}."
-    (0, _) => "Added {plans}."
-    else => "Added {rounds} and {plans}."
+    (_, 0) => "Added {rounds.with_noun("round", "rounds")}."
+    (0, _) => "Added {plans.with_noun("plan", "plans")}."
+    else => "Added {rounds.with_noun("round", "rounds")} and {plans.with_noun("plan", "plans")}."
   })
 }
 
