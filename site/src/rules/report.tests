@@ -1,3 +1,4 @@
+import ./choice { Choice }
 import ./helpers { AnyHole, june, june_round, plan_from, season, short_round }
 
 fn tallies(report: Report) -> Text {
@@ -96,4 +97,23 @@ test "a plan's report is the same in a diary of only its own rounds" (
   plan = Plan { ..plan_from(start, last_day: length.map(days => min(30, start + days - 1))), area }
   sides = plan.sides(rounds)
   expect Report(plan, rounds) == Report(plan, sides.before + sides.during)
+}
+
+// She misses twelve greens, and takes two chips to reach some of them.
+fn chipping_round(number: Int, duffs: Int) -> Round {
+  lines = List.filled(duffs, "140t 30r 10r 15g 2g in"[..])
+    + List.filled(12 - duffs, "140t 30r 15g 2g in"[..])
+    + List.filled(6, "140t 15g 2g in"[..])
+  Round { ..june_round(lines, 1), date: june(1).plus_days(number) else panic("it's in 2026") }
+}
+
+test "a golfer who mends her chipping after 30 poor rounds sees that it worked, and moves on" {
+  rounds = List.filled_by(40, number => chipping_round(number, if number < 30 { 9 } else { 1 }))
+  plan = Plan { ..plan_from(1), area: :short_game, start: rounds[30].date }
+  report = Report(plan, rounds)
+  expect report.verdict == :improving and tallies(report) == "10: 180 of 210, 10: 20 of 130"
+
+  lately = Game(Choice.since(plan.start).pick(rounds))
+  expect Game(rounds).usual_round() == 73.00 and lately.usual_round() == 67.00
+  expect lately.best_practice(20) == Area.approach
 }
