@@ -6,12 +6,12 @@ import widgets/toasts
 import ./rules/area { Area }
 import ./rules/backup { Backup }
 import ./rules/course { copy_pars }
-import ./rules/hole { Change, Ending }
+import ./rules/hole { Change }
 import ./rules/plan { Plan, latest_first }
 import ./rules/practice { Percent }
 import ./rules/round { Length, Par, Round, blank_round, in_order }
 import ./rules/sample
-import ./rules/shorthand
+import ./rules/shorthand { Closing }
 import ./rules/shot { Surface }
 
 // Each round and plan is a record of its own, so two tabs can work on different ones at once.
@@ -83,7 +83,7 @@ pub fn change_hole(id: HoleId, change: Change) {
   change_round(id.round, round => _ = round.holes[id.position].play.apply(change))
 }
 
-pub fn log_line(id: HoleId, line: Str, first_surface: Surface, button: Ending) {
+pub fn log_line(id: HoleId, line: Str, first_surface: Surface, button: Closing) {
   change_round(
     id.round,
     round => shorthand.log_line(edit round.holes[id.position].play, line, first_surface, button),

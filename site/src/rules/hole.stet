@@ -40,12 +40,16 @@ pub fn Hole.score(self) -> Int? {
   if @is_finished() { @strokes() } else { none }
 }
 
+// The stroke that she takes without playing it, when her partner says "that's good".
+const given_putt = Shot { surface: :green, distance: 2 }
+
 pub type Change =
   | add(Shot)
   | correct(position: Int, shot: Shot)
   | insert(position: Int, shot: Shot)
   | remove(position: Int)
   | hole_out
+  | give_putt
   | abandon
   | reopen
 
@@ -53,9 +57,14 @@ pub type Change =
 pub fn Hole.apply(edit self, change: Change) -> Bool {
   claim result or identical(self, old self)
 
-  // The only way to finish a hole is to hole out while it's open.
+  // The only way to finish a hole is to hole out, or be given the putt, while it's open.
   claim if @ending == :holed and old @ending != :holed {
-    change == :hole_out and old @ending == :open
+    change is :hole_out | :give_putt and old @ending == :open
+  }
+
+  // A given putt costs exactly one stroke, and the shots before it stay as she logged them.
+  claim if result and change == :give_putt {
+    @score() == old @strokes() + 1 and @shots[..@shots.size - 1] == old @shots
   }
 
   // An abandoned hole stays abandoned until she asks to reopen it.
@@ -78,6 +87,10 @@ pub fn Hole.apply(edit self, change: Change) -> Bool {
       _ = @shots.remove(position)
     }
     :hole_out if @ending == :open and not @shots.is_empty() => @ending = :holed
+    :give_putt if @ending == :open and not @shots.is_empty() => {
+      @shots.push(given_putt)
+      @ending = :holed
+    }
     :abandon if @ending == :open => @ending = :abandoned
     :reopen if @ending != :open => @ending = :open
     else => return false
@@ -89,7 +102,7 @@ pub fn Hole.apply(edit self, change: Change) -> Bool {
 spec fn makes_sense(change: Change, hole: Hole) -> Bool {
   match change {
     :add(_) | :abandon => hole.ending == :open
-    :hole_out => hole.ending == :open and hole.shots.size > 0
+    :hole_out | :give_putt => hole.ending == :open and hole.shots.size > 0
     :reopen => hole.ending != :open
     :correct(position, _) | :insert(position, _) | :remove(position) =>
       0 <= position < hole.shots.size
@@ -99,6 +112,7 @@ spec fn makes_sense(change: Change, hole: Hole) -> Bool {
 spec fn shots_after(change: Change, shots: [Shot]) -> [Shot] {
   match change {
     :add(shot) => shots + [shot]
+    :give_putt => shots + [Shot { surface: :green, distance: 2, penalties: 0 }]
     :correct(at, shot) if 0 <= at < shots.size => shots[..at] + [shot] + shots[at + 1..]
     :insert(at, shot) if 0 <= at < shots.size => shots[..at] + [shot] + shots[at..]
     :remove(at) if 0 <= at < shots.size => shots[..at] + shots[at + 1..]
@@ -108,7 +122,7 @@ spec fn shots_after(change: Change, shots: [Shot]) -> [Shot] {
 
 spec fn ending_after(change: Change, hole: Hole) -> Ending {
   match change {
-    :hole_out => :holed
+    :hole_out | :give_putt => :holed
     :abandon => :abandoned
     :reopen => :open
     :remove(at) if hole.ending == :holed and at + 1 == hole.shots.size => :open

@@ -25,6 +25,22 @@ test "an abandoned hole has to be reopened before it can be finished" {
   expect hole.apply(:reopen) and hole.apply(:hole_out)
 }
 
+test "a given putt is one more stroke, holed from 2 feet, after a shot from any surface" (
+  last: Shot,
+) {
+  hole = after([:add(drive), :add(last), :give_putt])
+  expect hole.shots == [drive, last, Shot { surface: :green, distance: 2 }]
+  expect hole.score() == 4 + last.penalties
+}
+
+test "a putt can't be given before the first shot, or once the hole has ended" {
+  ending = each(Change.hole_out, Change.give_putt, Change.abandon)
+  for before in [Hole(), after([:add(putt), ending])] {
+    var hole = copy before
+    expect not hole.apply(:give_putt) and hole == before
+  }
+}
+
 test "a hole with no shots can't be holed, even in a saved file" {
   var hole = Hole()
   expect not hole.apply(:hole_out)

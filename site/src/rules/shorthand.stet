@@ -4,6 +4,9 @@ import ./shot { Distance, Penalties, Shot, Surface }
 
 pub type Mistake = empty | bad_word(Text) | bad_distance | comma_in_number | out_of_order
 
+// How a line's last word, or a button, leaves the hole.
+pub type Closing = open | holed | given | abandoned
+
 // Where the next shot probably starts, which is used when she types no letter.
 pub fn likely_surface(hole: Hole) -> Surface {
   last = hole.shots.last() else return :tee
@@ -16,16 +19,15 @@ pub fn likely_surface(hole: Hole) -> Surface {
 
 // Logs all of the line or none of it. `first_surface` is for a first shot that has no letter.
 // `button` is the ending that she asked for by pressing one, which comes after the line.
-pub fn log_line(edit hole: Hole, line: Str, first_surface: Surface, button: Ending = :open) {
+pub fn log_line(edit hole: Hole, line: Str, first_surface: Surface, button: Closing = :open) {
   spec typed = line.lower_ascii().replace(",", " ").word_list()
   spec before = old hole
+  spec closing = if button == :open { closing_of(typed) } else { button }
 
   claim if fails { identical(hole, old hole) }
   claim succeeds == (is_good_line(typed, button, before) and not splits_a_number(line))
-  claim if succeeds { has_shots_of(typed, first_surface, before, hole) }
-  claim if succeeds {
-    hole.ending == if button == :open { ending_of(typed) } else { button }
-  }
+  claim if succeeds { has_shots_of(typed, first_surface, closing, before, hole) }
+  claim if succeeds { hole.ending == ending_of(closing) }
 
   // Picking up never finishes a hole, whatever else she has typed.
   claim if before.ending != :holed and (button == :abandoned or typed.has("x")) {
@@ -42,9 +44,15 @@ pub fn log_line(edit hole: Hole, line: Str, first_surface: Surface, button: Endi
   for position, word in words {
     // The words so far are well formed, and the draft holds just what they say.
     invariant is_good_start(typed[..position], before)
-    invariant has_shots_of(typed[..position], first_surface, before, draft)
+    invariant has_shots_of(
+      typed[..position],
+      first_surface,
+      closing_of(typed[..position]),
+      before,
+      draft,
+    )
     invariant draft.ending
-      == if position == 0 { before.ending } else { ending_of(typed[..position]) }
+      == if position == 0 { before.ending } else { ending_of(closing_of(typed[..position])) }
     invariant if position == 0 { surface == first_surface }
 
     if not draft.apply(read_word(word, surface)) { fail Mistake.out_of_order }
@@ -52,6 +60,7 @@ pub fn log_line(edit hole: Hole, line: Str, first_surface: Surface, button: Endi
   }
 
   if button == :holed and not draft.apply(:hole_out) { fail Mistake.out_of_order }
+  if button == :given and not draft.apply(:give_putt) { fail Mistake.out_of_order }
   if button == :abandoned and not draft.apply(:abandon) { fail Mistake.out_of_order }
   hole = draft
 }
@@ -67,6 +76,7 @@ fn has_comma_between_digits(line: Str) -> Bool {
 fn read_word(word: Str, usual: Surface) -> Change {
   match word {
     "in" => :hole_out
+    "given" => :give_putt
     "x" => :abandon
     else => :add(read_shot(word, usual))
   }
@@ -105,11 +115,11 @@ pub table letter(surface: Surface) -> Str {
 
 // What the shorthand means. This is for the claims, and shares nothing with the code above.
 
-spec fn is_good_line(words: [[u8]], button: Ending, hole: Hole) -> Bool {
+spec fn is_good_line(words: [[u8]], button: Closing, hole: Hole) -> Bool {
   hole.ending == :open and is_good_start(words, hole) and match button {
     :open => words.size > 0
-    :holed => ending_of(words) == :open and hole.shots.size + words.size > 0
-    :abandoned => ending_of(words) == :open
+    :holed | :given => closing_of(words) == :open and hole.shots.size + words.size > 0
+    :abandoned => closing_of(words) == :open
   }
 }
 
@@ -120,24 +130,49 @@ spec fn splits_a_number(line: [u8]) -> Bool {
   }
 }
 
-// Only the last word can end the hole, and the ball can't go in before it has been hit.
+// Only the last word can end the hole, and the ball can't go in, or be given, before it's hit.
 spec fn is_good_start(words: [[u8]], hole: Hole) -> Bool {
   (words.size == 0 or hole.ending == :open) and every position, word in words {
     is_shot(word)
       or (position == words.size - 1
-        and (word == "x" or (word == "in" and hole.shots.size + position > 0)))
+        and (word == "x" or ((word == "in" or word == "given") and hole.shots.size + position > 0)))
   }
 }
 
-spec fn ending_of(words: [[u8]]) -> Ending {
+spec fn closing_of(words: [[u8]]) -> Closing {
   last = words.last() else return :open
-  if last == "in" { :holed } else if last == "x" { :abandoned } else { :open }
+  if last == "in" {
+    :holed
+  } else if last == "given" {
+    :given
+  } else if last == "x" {
+    :abandoned
+  } else {
+    :open
+  }
 }
 
-// The earlier shots are still there, and are followed by one for each word that isn't the ending.
-spec fn has_shots_of(words: [[u8]], first_surface: Surface, before: Hole, after: Hole) -> Bool {
-  count = if ending_of(words) == :open { words.size } else { words.size - 1 }
-  after.shots.size == before.shots.size + count
+spec fn ending_of(closing: Closing) -> Ending {
+  match closing {
+    :open => :open
+    :holed | :given => :holed
+    :abandoned => :abandoned
+  }
+}
+
+// The earlier shots are still there, and are followed by one for each word that isn't the ending,
+// and then by the putt if it was given.
+spec fn has_shots_of(
+  words: [[u8]],
+  first_surface: Surface,
+  closing: Closing,
+  before: Hole,
+  after: Hole,
+) -> Bool {
+  count = if closing_of(words) == :open { words.size } else { words.size - 1 }
+  after.shots.size == before.shots.size + count + (if closing == :given { 1 } else { 0 })
+    and (closing != :given
+      or after.shots.last() == Shot { surface: :green, distance: 2, penalties: 0 })
     and after.shots[..before.shots.size] == before.shots
     and every position in 0..count {
       shot = after.shots[before.shots.size + position]

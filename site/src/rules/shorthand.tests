@@ -1,4 +1,4 @@
-fn logged(line: Str, first_surface: Surface = :tee, button: Ending = :open) -> Hole {
+fn logged(line: Str, first_surface: Surface = :tee, button: Closing = :open) -> Hole {
   var hole = Hole()
   log_line(edit hole, line, first_surface, button)
   hole
@@ -32,6 +32,31 @@ test "a button ends the hole after the shots that she has typed" {
   expect logged(" ", button: :abandoned) == logged("x")
   expect logged(each("", "380 x", "380 in"), button: :holed) fails Mistake.out_of_order
   expect logged(each("380 x", "380 in"), button: :abandoned) fails Mistake.out_of_order
+}
+
+test "a given putt, by word or by button, logs just what 2g in does" (
+  first: Shot,
+  rest: List<Shot>,
+) {
+  line = ([first] + rest).map(written).join(" ")
+  expect logged("{line} {each("given", "GIVEN")}") == logged("{line} 2g in")
+  expect logged(line, button: :given) == logged("{line} 2g in")
+}
+
+test "a given putt needs a shot before it, and nothing can follow it" {
+  lines = [
+    "given", "140t given 2g", "140t given in", "140t given given", "140t given x",
+    "140t 15g in given", "140t x given",
+  ]
+  for line in lines { expect logged(line) fails Mistake.out_of_order }
+  for line in ["", ",", "140t 15g in", "140t x", "140t given"] {
+    expect logged(line, button: :given) fails Mistake.out_of_order
+  }
+
+  expect logged(
+    "140t given",
+    button: each(Closing.holed, Closing.abandoned),
+  ) fails Mistake.out_of_order
 }
 
 expect logged("380 x").ending == :abandoned

@@ -1,8 +1,8 @@
 // Logs the next shot of an open hole, or ends it.
 import icons { Icon }
 import ../diary { HoleId }
-import ../rules/hole { Ending, Hole }
-import ../rules/shorthand { Mistake, letter, likely_surface }
+import ../rules/hole { Hole }
+import ../rules/shorthand { Closing, Mistake, letter, likely_surface }
 import ../rules/shot { Distance, Surface, max_distance }
 
 pub view ShotForm(id: HoleId, hole: Hole, known_length: Distance?) {
@@ -12,7 +12,7 @@ pub view ShotForm(id: HoleId, hole: Hole, known_length: Distance?) {
   live surface = @chosen else likely_surface(hole)
   live offered = if hole.shots.is_empty() and @surface == :tee { known_length } else { none }
 
-  fn log(words: Text, button: Ending) {
+  fn log(words: Text, button: Closing) {
     // A new shot or a message pushes the controls down. This acts once that has been drawn.
     Window.scroll_into_view("shot-form")
     diary.log_line(id, words, @surface, button) catch mistake {
@@ -27,8 +27,8 @@ pub view ShotForm(id: HoleId, hole: Hole, known_length: Distance?) {
     log(if @line.is_blank() and @offered is some(yards) { "{yards}" } else { @line }, :open)
   }
 
-  // A distance that she has typed, but not added, is the hole's last shot.
-  fn end(ending: Ending) { log(@line, ending) }
+  // A distance that she has typed, but not added, is logged first.
+  fn end(button: Closing) { log(@line, button) }
 
   <form id="shot-form" class="shot-form" on.submit={add()}>
     <h3>"Where did shot {hole.shots.size + 1} start?"</h3>
@@ -72,7 +72,9 @@ pub view ShotForm(id: HoleId, hole: Hole, known_length: Distance?) {
       "Or type a whole hole, such as " <code>"380t 140r+1 12g 2g in"</code>
       ". The letter is the surface, "
       <code>"+1"</code>
-      " is a penalty, and "
+      " is a penalty, "
+      <code>"given"</code>
+      " ends the hole with one more putt, and "
       <code>"x"</code>
       " picks up."
     </p>
@@ -104,6 +106,7 @@ fn explain(mistake: Mistake) -> Text {
     :bad_distance => "A distance has to be from 1 to {max_distance}."
     :comma_in_number =>
       "A comma can't go between digits. Use whole numbers, with spaces between shots."
-    :out_of_order => "“in” has to follow a shot, and nothing can follow “in” or “x”."
+    :out_of_order =>
+      "“in” or “given” has to follow a shot, and nothing can follow “in”, “given” or “x”."
   }
 }

@@ -1,8 +1,11 @@
-import test_tabs { BrowserTab, css }
-import ../helpers { log, marks, open_diary }
+import test_tabs { BrowserTab, css, open_tab }
+import ../helpers { log, marks, open_diary, shots, start_round, usual_18 }
 import ../rules/helpers as golf
 
 with test_tabs
+
+const out_of_order =
+  "“in” or “given” has to follow a shot, and nothing can follow “in”, “given” or “x”."
 
 fn open_blank_hole() -> BrowserTab {
   open_diary([golf.round_of([])], "/?screen=rounds&round=round-1")
@@ -25,10 +28,8 @@ test "the form counts her shots, and asks for feet only on the green" {
 
 test "a mistake is explained until she types again" {
   tab = open_blank_hole()
-  (line, message) = each(
-    ("1000", "A distance has to be from 1 to 999."),
-    ("140 x 9g", "“in” has to follow a shot, and nothing can follow “in” or “x”."),
-  )
+  (line, message) =
+    each(("1000", "A distance has to be from 1 to 999."), ("140 x 9g", out_of_order))
   log(tab, line)
   expect tab.texts(css("form [role=alert]")) == [message]
   tab.type("Distance to the hole", "1")
@@ -68,6 +69,40 @@ test "she can pick up before any shot, or with one still in the field" {
   tab.type("Distance to the hole", "140+1")
   tab.click("I picked up")
   expect marks(tab) == "✕ ✕" and tab.value("Penalties for shot 1") == "1"
+}
+
+test "a line that ends in given adds a putt from 2 feet, and finishes the hole" {
+  tab = open_tab("/")
+  start_round(tab, "Heath")
+  expect tab.texts(css(".shot-form code")).has("given")
+  log(tab, each("380t 140r 12g given", "380T 140R 12G GIVEN", "380t 140r 12g 2g in"))
+  expect shots(tab) == "tee 380+0, rough 140+0, green 12+0, green 2+0" and marks(tab) == "4"
+  expect tab.texts(css(".gained")) == ["+0.06", "+0.10", "−0.21", "+0.05"]
+  tab.click("Practice")
+  expect usual_18(tab) == "72.0"
+}
+
+test "a line with given out of its place says why, and logs nothing" {
+  tab = open_blank_hole()
+  for line in ["given", "140t given 2g", "140t given in", "140t given given", "140t 15g in given"] {
+    log(tab, line)
+    expect tab.texts(css("form [role=alert]")) == [out_of_order]
+    expect marks(tab) == "" and shots(tab) == "" and tab.value("Distance to the hole") == line
+  }
+}
+
+test "a given putt can be corrected or removed like any other shot" {
+  tab = open_blank_hole()
+  log(tab, "380t+1 380t 140f 12g given")
+  expect tab.is_visible("5 shots + 1 penalty") and marks(tab) == "6"
+  tab.type("Distance of shot 5", "3")
+  tab.press("tab")
+  expect shots(tab) == "tee 380+1, tee 380+0, fairway 140+0, green 12+0, green 3+0"
+  expect marks(tab) == "6"
+  tab.click("More for shot 5")
+  tab.click("Remove this shot")
+  expect shots(tab) == "tee 380+1, tee 380+0, fairway 140+0, green 12+0"
+  expect marks(tab) == "…" and prompt(tab) == "Where did shot 5 start? ft"
 }
 
 test "last time's length is offered only for a first shot from the tee" {
