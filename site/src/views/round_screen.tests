@@ -150,7 +150,14 @@ test "the card rings a birdie, and boxes a bogey once and anything worse twice" 
 // The controls for the next shot that are off the window, or behind one of its bars.
 fn hidden_controls(tab: BrowserTab) -> List<Text> {
   (top_bar, bottom_bar) = (tab.bounding_box(css(".shell > header")), tab.bounding_box(css("nav")))
-  controls = [css(".surfaces"), "Distance to the hole", "Add shot", "It went in", "I picked up"]
+  controls = [
+    css(".surfaces"),
+    "Distance to the hole",
+    "Add shot",
+    "It went in",
+    "Next putt given",
+    "I picked up",
+  ]
   controls.filter(control => {
     box = tab.bounding_box(control)
     box.y < top_bar.y + top_bar.height or box.y + box.height > bottom_bar.y
@@ -164,7 +171,7 @@ test "on a phone, the controls are in full view after each shot" {
   for distance in ["380", "200", "90", "20", "6", "2"] {
     tab.type("Distance to the hole", distance)
     tab.click("Add shot")
-    expect hidden_controls(tab) == []
+    expect hidden_controls(tab) == [] and not tab.overflows_horizontally(css("html"))
   }
 }
 

@@ -11,6 +11,7 @@ pub view ShotForm(id: HoleId, hole: Hole, known_length: Distance?) {
   var problem = ""
   live surface = @chosen else likely_surface(hole)
   live offered = if hole.shots.is_empty() and @surface == :tee { known_length } else { none }
+  live has_no_shot = hole.shots.is_empty() and @line.is_blank()
 
   fn log(words: Text, button: Closing) {
     // A new shot or a message pushes the controls down. This acts once that has been drawn.
@@ -59,12 +60,11 @@ pub view ShotForm(id: HoleId, hole: Hole, known_length: Distance?) {
     </div>
     if not @problem.is_empty() { <p class="danger" role="alert">{@problem}</p> }
     <div class="row">
-      <button
-        type="button"
-        disabled={hole.shots.is_empty() and @line.is_blank()}
-        on.click={end(:holed)}
-      >
+      <button type="button" disabled={@has_no_shot} on.click={end(:holed)}>
         <Icon name={icons.flag}/>"It went in"
+      </button>
+      <button type="button" disabled={@has_no_shot} on.click={end(:given)}>
+        "Next putt given"
       </button>
       <button type="button" class="ghost" on.click={end(:abandoned)}>"I picked up"</button>
     </div>

@@ -50,7 +50,7 @@ test "a comma between digits is refused when a button ends the hole too" {
   tab = open_blank_hole()
   log(tab, "140t")
   tab.type("Distance to the hole", "2,5")
-  tab.click(each("It went in", "I picked up"))
+  tab.click(each("It went in", "Next putt given", "I picked up"))
   expect marks(tab) == "…" and tab.count(css(".shots li")) == 1
   expect tab.value("Distance to the hole") == "2,5"
   expect tab.has_text(css("form [role=alert]"), "Use whole numbers")
@@ -89,6 +89,38 @@ test "a line with given out of its place says why, and logs nothing" {
     expect tab.texts(css("form [role=alert]")) == [out_of_order]
     expect marks(tab) == "" and shots(tab) == "" and tab.value("Distance to the hole") == line
   }
+}
+
+test "Next putt given finishes the hole, after any shot that's still in the field" {
+  tab = open_blank_hole()
+  log(tab, "140t 20r")
+  tab.click("Next putt given")
+  expect shots(tab) == "tee 140+0, rough 20+0, green 2+0" and marks(tab) == "3"
+
+  tab.click("On to hole 2")
+  log(tab, "140t")
+  tab.click("Green")
+  tab.type("Distance to the hole", "15")
+  tab.click("Next putt given")
+  expect shots(tab) == "tee 140+0, green 15+0, green 2+0" and marks(tab) == "3 3"
+}
+
+test "Next putt given needs a shot, and can't follow a line that has ended the hole" {
+  tab = open_blank_hole()
+  expect tab.is_disabled("Next putt given")
+  for line in ["140t 15g in", "140t 15g x", "140t given", ","] {
+    tab.type("Distance to the hole", line)
+    tab.click("Next putt given")
+    expect tab.texts(css("form [role=alert]")) == [out_of_order]
+    expect marks(tab) == "" and shots(tab) == "" and tab.value("Distance to the hole") == line
+  }
+}
+
+test "a double click on Next putt given adds one putt" {
+  tab = open_blank_hole()
+  log(tab, "140t")
+  tab.double_click("Next putt given")
+  expect marks(tab) == "2"
 }
 
 test "a given putt can be corrected or removed like any other shot" {
