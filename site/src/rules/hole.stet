@@ -24,6 +24,8 @@ pub fn Hole.is_started(self) -> Bool {
   @ending != :open or not @shots.is_empty()
 }
 
+pub fn Hole.is_last_shot_on_green(self) -> Bool { @shots.last()?.surface == :green }
+
 // The strokes that are logged so far, which aren't a score until the ball is holed.
 pub fn Hole.strokes(self) -> Int {
   claim result == @shots.size + @shots.sum(shot => shot.penalties)

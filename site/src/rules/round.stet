@@ -2,6 +2,7 @@
 import json { Json }
 import time { Date }
 import ./hole { Ending, Hole }
+import ./shot { Shot }
 
 pub type Par = Int where 3 <= it <= 6
 
@@ -109,6 +110,53 @@ pub fn Round.next_open(self, start: Size) -> Size? {
   }
 
   none
+}
+
+// Gives the next putt on each open hole whose last shot is on the green, and returns their
+// positions.
+pub fn Round.give_last_putts(edit self) -> List<Size> {
+  spec before = old @holes
+
+  // It names just those holes, in order, and changes nothing but them.
+  claim every position: Size {
+    result.has(position) == (position < before.size and is_open_on_green(before[position]))
+  }
+
+  claim every later in 1..result.size { result[later - 1] < result[later] }
+  claim identical(self, Round { ..old self, holes: @holes }) and @holes.size == before.size
+  claim every position, hole in before {
+    if is_open_on_green(hole) {
+      has_putt_given(hole, @holes[position])
+    } else {
+      @holes[position] == hole
+    }
+  }
+
+  // A hole that she abandoned is never finished for her, and no score that she has is changed.
+  claim every position, hole in before {
+    if hole.play.ending != :open { @holes[position] == hole }
+  }
+
+  var finished = List<Size>()
+  for position in 0..@holes.size {
+    edit play = @holes[position].play
+
+    // `apply` refuses a hole that has ended, so one that she picked up on stays without a score.
+    if play.is_last_shot_on_green() and play.apply(:give_putt) { finished.push(position) }
+  }
+
+  finished
+}
+
+spec fn is_open_on_green(hole: CardHole) -> Bool {
+  shots = hole.play.shots
+  hole.play.ending == :open and shots.size > 0 and shots[shots.size - 1].surface == :green
+}
+
+spec fn has_putt_given(before: CardHole, after: CardHole) -> Bool {
+  after.play.shots == before.play.shots + [Shot { surface: :green, distance: 2, penalties: 0 }]
+    and after.play.ending == :holed
+    and after.chosen_par == before.chosen_par
 }
 
 // Oldest first. An id begins with the time at which the round was added, so it settles a tie.

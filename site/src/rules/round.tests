@@ -1,4 +1,4 @@
-import ./helpers { hole_of, round_of }
+import ./helpers { AnyHole, hole_of, round_of }
 
 const bogey = "380t 140r+1 12g 2g in"
 
@@ -26,6 +26,31 @@ test "the next open hole skips those that have ended, and wraps round" {
   expect round.next_open(3) == 0
   expect round_of(["380", bogey, "x"]).next_open(1) == 3
   expect round_of(List.filled(9, bogey[..])).next_open(0) is none
+}
+
+test "the last putt is given on each open hole that's on the green, however far out, and only once" {
+  others = ["140t 15g in", "140t 30r", "140t 15g 10r", "140t 15g x", "140t 15g+1 x", "x"]
+  var round = round_of(["140t 999g"] + others + ["1g+1"])
+  given = round_of(["140t 999g 2g in"] + others + ["1g+1 2g in"])
+  expect round.give_last_putts() == [0, 7] and round == given
+  expect round.give_last_putts() == [] and round == given
+}
+
+test "giving the last putts is the same as typing 2g in on those holes" (
+  holes: [(AnyHole, Bool); 9],
+) {
+  var typed = List<Text>(), in_full = List<Text>(), positions = List<Size>()
+  for position, (hole, is_open) in holes {
+    line = if is_open { hole.line().cut_last(' ').0 } else { hole.line() }
+    is_given = is_open and hole.shots[hole.size - 1].0 is :lag | :tap_in
+    typed.push(line)
+    in_full.push(if is_given { "{line} 2g in" } else { line })
+    if is_given { positions.push(position) }
+  }
+
+  var round = round_of(typed.map(line => line[..]))
+  expect round.give_last_putts() == positions
+  expect round == round_of(in_full.map(line => line[..]))
 }
 
 test "rounds are ordered by their dates, and not by when they were entered" {
