@@ -90,6 +90,13 @@ pub fn log_line(id: HoleId, line: Str, first_surface: Surface, button: Closing) 
   )
 }
 
+// Returns the positions of the holes that it finished.
+pub fn give_last_putts(id: Str) -> List<Size> {
+  var finished = List<Size>()
+  change_round(id, round => finished = round.give_last_putts())
+  finished
+}
+
 pub fn choose_par(id: HoleId, par: Par?) {
   change_round(id.round, round => round.holes[id.position].chosen_par = par)
 }

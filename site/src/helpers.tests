@@ -1,5 +1,5 @@
 import json
-import test_tabs { BrowserTab, css, open_tab }
+import test_tabs { BrowserTab, css, open_tab, wait }
 import ./rules/plan { Plan }
 import ./rules/round { Round }
 
@@ -47,6 +47,12 @@ pub fn start_round(tab: BrowserTab, course: Str, holes: Str = "18") {
   tab.type("Course", course)
   tab.type("Holes", holes)
   tab.click("Start")
+}
+
+pub fn restore_from(tab: BrowserTab, bytes: [u8]) {
+  tab.add_file("diary.json", "application/json", bytes)
+  tab.type(css("input[type=file]"), "diary.json")
+  wait(1s)
 }
 
 // The cells in one column of the screen's table, counting from 1.

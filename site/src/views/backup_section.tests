@@ -1,16 +1,12 @@
 import json
-import test_tabs { BrowserTab, css, open_tab, wait }
-import ../helpers { cells, log, marks, open_diary, open_plans, plan_lines, set_last_day, usual_18 }
+import test_tabs { css, open_tab, wait }
+import ../helpers {
+  cells, log, marks, open_diary, open_plans, plan_lines, restore_from, set_last_day, usual_18,
+}
 import ../rules/helpers as golf
 import ../rules/round { Round }
 
 with test_tabs
-
-fn restore_from(tab: BrowserTab, bytes: [u8]) {
-  tab.add_file("diary.json", "application/json", bytes)
-  tab.type(css("input[type=file]"), "diary.json")
-  wait(1s)
-}
 
 test "a backup carries her rounds to another browser, and only once" {
   rounds = [golf.round_of(["140t 2g in"], day: 1), golf.round_of(["140t x"], day: 2)]

@@ -3,6 +3,7 @@ import icons { Icon }
 import locale
 import router
 import widgets/menus { Menu, MenuItem }
+import widgets/toasts
 import ../diary
 import ../rules/round { Round }
 import ../rules/step { count_played }
@@ -68,6 +69,7 @@ view RoundMenu(round: Round) {
   <Menu class="icon" aria-label="More for this round">
     view label() { <Icon name={icons.ellipsis}/> }
     <MenuItem on.click={@is_editing = true}>"Change its details"</MenuItem>
+    <MenuItem on.click={give_last_putts(round)}>"Give the last putts"</MenuItem>
     <MenuItem
       on.click={
         diary.delete_round(round)
@@ -80,4 +82,20 @@ view RoundMenu(round: Round) {
   if @is_editing {
     <RoundDialog round={round} on.close={@is_editing = false} on.save={@is_editing = false}/>
   }
+}
+
+fn give_last_putts(round: Round) {
+  numbers = diary.give_last_putts(round.id).map(position => "{position + 1}")
+  var message = match numbers {
+    [] => "There were no open holes with a last shot on the green."
+    [only] => "Finished hole {only} with a given putt."
+    [.., last] =>
+      "Finished holes {numbers[..numbers.size - 1].join(", ")} and {last} with given putts."
+  }
+
+  if round.holes.any(hole => hole.play.ending == :abandoned and hole.play.is_last_shot_on_green()) {
+    message += " A hole that you picked up on has to be reopened first."
+  }
+
+  toasts.show(message, duration: 10s)
 }

@@ -1,6 +1,6 @@
 import random
 import test_tabs { BrowserTab, css, open_tab, wait }
-import ../helpers { log, marks, open_diary, start_round }
+import ../helpers { log, marks, open_diary, restore_from, shots, start_round, usual_18 }
 import ../rules/helpers as golf
 
 with test_tabs
@@ -145,6 +145,87 @@ test "the card rings a birdie, and boxes a bogey once and anything worse twice" 
     hole => tab.attribute(css("[aria-label='Hole {hole}'] .mark"), "data-shape") else ""
   )
   expect shapes.join(" ") == "ring none box boxes none"
+}
+
+// Returns the message.
+fn give_putts(tab: BrowserTab) -> Text {
+  wait(11s)  // Any earlier message has gone by then.
+  tab.click("More for this round")
+  tab.click("Give the last putts")
+  tab.texts(css(".toast > :not(button)")).join("")
+}
+
+const none_to_give = "There were no open holes with a last shot on the green."
+
+test "Give the last putts finishes her round, and choosing it again changes nothing" {
+  lines = List.filled(6, "140t 15g 2g in"[..]) + ["140t 15g", "140t 15g", "140t 15g 5g"]
+  tab = open_diary([golf.round_of(lines)], "/?screen=rounds&round=round-1&hole=9")
+  for message in ["Finished holes 7, 8 and 9 with given putts.", none_to_give] {
+    expect give_putts(tab) == message
+    expect marks(tab) == "3 3 3 3 3 3 3 3 4" and tab.texts(css(".round-score")) == ["28 +1"]
+    expect shots(tab) == "tee 140+0, green 15+0, green 5+0, green 2+0"
+  }
+
+  tab.click("Practice")
+  expect usual_18(tab) == "56.0"
+}
+
+test "Give the last putts leaves other holes and rounds alone, through a reload and a backup" {
+  set_time_limit(120s)
+  round = golf.round_of(["140t 15g in", "140t 15g", "140t 30r", "140t 15g 10r"])
+  tab = open_diary([round, golf.round_of(["140t 15g"], day: 2)], "/?screen=rounds&round=round-1")
+  expect give_putts(tab) == "Finished hole 2 with a given putt."
+  expect marks(tab) == "2 3 … …"
+  tab.click("Rounds")
+  tab.click("Download a backup")
+  phone = open_tab("/?screen=rounds", browser: "phone")
+  restore_from(phone, tab.downloads()[0].body)
+
+  for browser in [tab, phone] {
+    browser.visit("/?screen=rounds&round=round-1&hole=2")
+    expect marks(browser) == "2 3 … …" and shots(browser) == "tee 140+0, green 15+0, green 2+0"
+    expect browser.texts(css(".round-score")) == ["No score. 5 strokes on 2 finished holes."]
+    browser.visit("/?screen=rounds&round=round-2")
+    expect marks(browser) == "…" and shots(browser) == "tee 140+0, green 15+0"
+  }
+}
+
+test "Give the last putts leaves a hole that she picked up on, until she reopens it" {
+  round = golf.round_of(["140t 15g x", "140t 15g", "140t 30r x"])
+  tab = open_diary([round], "/?screen=rounds&round=round-1")
+  note = "A hole that you picked up on has to be reopened first."
+  expect give_putts(tab) == "Finished hole 2 with a given putt. {note}"
+  expect give_putts(tab) == "{none_to_give} {note}"
+  expect marks(tab) == "✕ 3 ✕" and shots(tab) == "tee 140+0, green 15+0"
+  tab.click("Reopen the hole")
+  expect give_putts(tab) == "Finished hole 1 with a given putt." and marks(tab) == "3 3 ✕"
+}
+
+test "two tabs that both give the last putts add only one to a hole" {
+  first = open_diary([golf.round_of(["140t 15g"])], "/?screen=rounds&round=round-1")
+  second = open_tab("/?screen=rounds&round=round-1")
+  for tab in [first, second] { tab.click("More for this round") }
+  for tab in [first, second] { tab.click("Give the last putts") }
+  wait(1s)
+  expect marks(first) == "3" and marks(second) == "3"
+}
+
+test "on a phone, the message for a whole round of given putts is in full view" {
+  set_time_limit(120s)
+  tab = open_diary(
+    [golf.round_of(List.filled(18, "140t 15g"[..]))],
+    "/?screen=rounds&round=round-1",
+  )
+  tab.resize(390, 740)
+  expect give_putts(tab)
+    == "Finished holes 1, 2, 3, 4, 5, 6, 7, 8, 9, 10, 11, 12, 13, 14, 15, 16, 17 and 18 with given putts."
+  wait(1s)
+  box = tab.bounding_box(css(".toast"))
+  expect box.x >= 0.0
+    and box.x + box.width <= 390.0
+    and box.y >= 0.0
+    and box.y + box.height <= 740.0
+  expect not tab.overflows_horizontally(css("html"))
 }
 
 // The controls for the next shot that are off the window, or behind one of its bars.
