@@ -65,3 +65,83 @@ README.md names the first seven of these, and each could hurt her.
    0.3 s later. The putt stays, so giving it again scores 4, and not 3.
 9. **Undo can replace a fuller copy.** Delete a round, restore a backup with more of its holes, and press
    Undo within its ten seconds. The shorter copy comes back in its place.
+
+## 2027-01-09, a second review, at 48258b2
+
+One bug was found. Progress can give a part of her game the wrong verdict once she has over 20 rounds.
+The code hasn't changed since the review above, so its bug and its nine cases are still open.
+
+### What was tried
+
+All of it was on the released page, in Chromium.
+
+- **Whether the verdicts are true,** and not only computed as described: Progress and the plans, for
+  simulated golfers whose skills changed at known times, in 360 seasons of 20 to 50 rounds.
+- **Long sessions:** 520 random steps at desktop and phone sizes, against a model of her diary. They
+  logged, corrected, inserted, removed, reopened, deleted with Undo, went Back and reloaded. They agreed,
+  except that a correction can be lost if she leaves at once and accepts the browser's "Leave site?". In
+  120 tries at that, none was lost without the warning.
+- **Entry:** a whole round by keyboard, a held Enter, odd corrections, odd course names, plan dates from
+  year 1 to 275760, six browser languages, and sorting and paging the list of rounds.
+- **Saving:** a diary and a backup from the page as it was at 5f85298, with that version still open in
+  another tab. Also closing a tab straight after a hole, clearing the site's data under an open tab,
+  and deleting a round whose details another tab has open. Nothing was lost but what was cleared.
+
+### Bug: Progress says that her short game is slipping when every chip got better
+
+She mends her chipping, and then her approach shots. Her diary has 30 rounds of 18 holes, a week apart.
+Every hole is `140t 15g 2g in`, except those where she misses the green:
+
+| Rounds | Greens missed in each | Each of those holes | Her chips end at |
+|-|-|-|-|
+| 1 to 10 | 12 | `140t 15r 15g 2g in` | 15 feet |
+| 11 to 20 | 12 | `140t 15r 5g in` | 5 feet |
+| 21 to 30 | 3 | `140t 15r 2g in` | 2 feet |
+
+Open Progress, which compares rounds 21 to 30 with 11 to 20.
+
+**The right answer:** Short game is "Improving" or "No clear change". SPEC.md says that the page "shows
+which parts of her game are improving". Each recent chip ended nearer than each earlier one from the same
+place, and she missed none in either half. She only had fewer chips to play.
+
+**What it did:** The headline is "Improving: approach. **Slipping: short game.**", and that card says
+"−3.93 a round, from +5.28 to +1.35". Without rounds 1 to 10, which aren't among those compared, it says
+"No clear change" and +0.03. So does a short game plan that starts at round 21, on the same screen.
+
+**It also hides a real decline.** Let the missed greens be `140t 15r 2g in` in rounds 1 to 10,
+`140t 15r 15g 2g in` in 11 to 20, and `140t 15r 30g 5g 2g in` in 21 to 30. Her chips now end twice as
+far away, and the headline is "Improving: approach, short game." The plan says "Slipping" and −4.53.
+
+**It's common, and isn't the luck that README.md puts at one golfer in twenty.** These golfers play
+Gorse Hill by the rules in sample.stet, but take no penalties, never pick up, and have a drive's scatter
+fixed at 20 yards. A chip's scatter has a factor of 13 when it's poor and 5 when it's good, and an iron's
+is 0.13 or 0.08 of its length. All of them chip well throughout the 20 rounds that are compared. Each row
+is 60 golfers.
+
+| Earlier rounds | Her irons in the last 10 | What Short game says |
+|-|-|-|
+| 30 with poor chipping | better | **"Slipping" for 38** |
+| 10 with poor chipping | better | **"Slipping" for 18** |
+| 30 with poor chipping | worse | **"Improving" for 43** |
+| 30 with poor chipping | the same | "Improving" for 2 |
+| 30 with good chipping | better | "No clear change" for all |
+| none | better | "No clear change" for all |
+
+The first row is a golfer who uses the page as it's meant: she fixes one part, and goes on to the next.
+It sends her back to the part that she has fixed. **Learn from** is no way out, since Progress ignores it.
+
+### For the owner to decide
+
+README.md names the limit behind each of these, and each could hurt her.
+
+1. **Giving up in bunkers shows as a plan that worked.** Ten rounds each have three holes of
+   `140t 15s 5g in`, three of `140t 15s 15s 15s 15g 2g in` and twelve of `140t 15g 2g in`. In ten more,
+   the three bad holes are `140t 15s x`. Progress and a bunker plan both say "Improving" and +6.00 a
+   round, and the plan says "Missed 0 of 30". That screen doesn't mention the holes that she picked up on.
+2. **A fuller backup is passed over as if it had nothing new.** She logs two holes on her phone, moves the
+   diary to her laptop, and logs the other seven there. Restoring that backup on the phone says "That
+   backup has no rounds that you don't", and leaves two holes. If she trusts that and clears the laptop,
+   only the file has the other seven.
+3. **A line with no letters can turn a pitch into a putt.** `380 140 40 12 2 in` is logged as
+   `380t 140f 40g 12g 2g in`, so a 40-yard pitch is learned as the first of three putts. The list of
+   shots shows it, but if she doesn't look, her putting takes the blame.
