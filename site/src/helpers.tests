@@ -67,11 +67,13 @@ pub fn log(tab: BrowserTab, line: Str) {
 
 // The shots of the hole that's showing, such as "tee 140+1, green 2+0".
 pub fn shots(tab: BrowserTab) -> Text {
-  List.filled_by(tab.count(css(".shots > li")), position => {
-    name = "shot {position + 1}"
-    (surface, distance) = (tab.value("Surface of {name}"), tab.value("Distance of {name}"))
-    "{surface} {distance}+{tab.value("Penalties for {name}")}"
-  }).join(", ")
+  List
+    .filled_by(tab.count(css(".shots > li")), position => {
+      name = "shot {position + 1}"
+      (surface, distance) = (tab.value("Surface of {name}"), tab.value("Distance of {name}"))
+      "{surface} {distance}+{tab.value("Penalties for {name}")}"
+    })
+    .join(", ")
 }
 
 pub fn usual_18(tab: BrowserTab) -> Text { tab.texts(css(".stats dd"))[0] }
