@@ -1,7 +1,9 @@
+import json
 import test_tabs { BrowserTab, css, open_tab, role, wait }
-import ../helpers { open_diary }
+import ../helpers { open_diary, plan_lines }
 import ../rules/area { Area }
 import ../rules/helpers as golf
+import ../rules/plan { Plan }
 
 with test_tabs
 
@@ -144,4 +146,75 @@ test "the keyboard finds out each dot's round and figure, with one stop for each
     "Heath, Mar 9, 2026: +8.46",
     "Heath, Mar 7, 2026: +8.46",
   ]
+}
+
+// Thirty rounds, a week apart. She misses 12 greens in each of the first twenty and 3 in each of
+// the rest, and those holes go one way in each ten rounds.
+fn thirty_rounds(missed_greens: [Str]) -> List<Round> {
+  List.filled_by(30, index => {
+    missed = List.filled(if index < 20 { 12 } else { 3 }, missed_greens[index / 10])
+    lines = missed + List.filled(18 - missed.size, "140t 15g 2g in"[..])
+    date = golf.june(1).plus_days(7 * index) else panic("it's in 2026")
+    Round { ..golf.round_of(lines), id: "week-{index + 1}", date }
+  })
+}
+
+fn worsening_chips() -> List<Round> {
+  thirty_rounds(["140t 15r 2g in", "140t 15r 15g 2g in", "140t 15r 30g 5g 2g in"])
+}
+
+test "chipping that she mended long ago isn't blamed once she has fewer chips to play" {
+  rounds = thirty_rounds(["140t 15r 15g 2g in", "140t 15r 5g in", "140t 15r 2g in"])
+  tab = open_diary(rounds, "/?screen=progress")
+  expect tab.texts(css("h1")) == ["Nothing has clearly changed yet."]
+  expect tab.texts(css(".badge"))[3] == "No clear change"
+  expect tab.texts(css(".change"))[3] == "+0.03 a round, from 0.00 to +0.03"
+}
+
+test "chipping that has got worse is slipping, as a plan over the same rounds says" {
+  rounds = worsening_chips()
+  plan = Plan { ..golf.plan_from(1), area: :short_game, start: rounds[20].date }
+  tab = helpers.open_plans(rounds, [plan])
+  expect tab.texts(css("h1")) == ["Improving: approach. Slipping: short game."]
+  expect tab.texts(css(".change"))[2..4]
+    == ["+10.71 a round, from −5.28 to +5.43", "−4.53 a round, from +2.28 to −2.25"]
+  expect plan_lines(tab)[3] == "−4.53 a round, from +2.28 to −2.25"
+}
+
+// The six charts' words, and the height of each of their twenty dots.
+fn charts(tab: BrowserTab) -> List<Text> {
+  heights = List.filled_by(6 * 20, dot => {
+    tab.attribute(css("#dot-{Area.all[dot / 20].name}-{dot % 20}"), "cy") else panic("it has none")
+  })
+
+  tab.texts(css("h1, .trends article")) + heights
+}
+
+test "older rounds, short rounds and her choice of rounds change nothing on the charts" {
+  set_time_limit(120s)
+  rounds = worsening_chips()
+  tab = open_diary(rounds, "/?screen=progress")
+  before = charts(tab)
+
+  for round in rounds[..10] { tab.store_file("rounds/{round.id}", none) }
+  tab.reload()
+  expect charts(tab) == before
+
+  for day in 1..=3 {
+    short = Round {
+      ..golf.round_of(List.filled(5, "140t 15r 15r 15r 15g 2g in"[..]), day: day),
+      date: rounds[29].date.plus_days(day) else panic("it's in 2026"),
+    }
+
+    tab.store_file("rounds/{short.id}", json.encode(short).bytes)
+  }
+
+  tab.reload()
+  expect charts(tab) == before
+
+  tab.click("Practice")
+  tab.type("Learn from", "My last 5 rounds")
+  expect tab.texts(css(".chosen")) == ["That's 5 of your 23 rounds."]
+  tab.click("Progress")
+  expect charts(tab) == before
 }
