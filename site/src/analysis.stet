@@ -26,8 +26,7 @@ pub live yardstick = @game.yardstick
 pub live is_choice_empty = @choice != :all and @game.holes_played() == 0
 
 // Progress ignores the choice.
-live whole_yardstick = if @is_any_left_out { Game(diary.rounds).yardstick } else { @yardstick }
-pub live trends = trend.trends(diary.rounds, @whole_yardstick)
+pub live trends = trend.trends(diary.rounds)
 
 // The share of her misses that she hopes to mend.
 pub live mended = @saved.value.mended

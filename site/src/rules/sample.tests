@@ -1,5 +1,4 @@
 import ./area { Area }
-import ./gains { Yardstick }
 import ./helpers { round_of }
 import ./practice { Game, confidence }
 import ./trend { Verdict, trends }
@@ -10,7 +9,7 @@ test "the analysis finds the habits that the sample's golfer was given" {
   expect game.best_practice(20) == Area.approach
   expect confidence(rounds, :approach, 20) == :consistent
 
-  found = trends(rounds, Yardstick(game.forecast))
+  found = trends(rounds)
   expect found[Int(Area.short_game)].verdict == :improving
   expect found[Int(Area.putting)].verdict == :steady
 
@@ -33,7 +32,7 @@ fn verdicts_for(golfer: Int, progress: F64) -> List<Verdict> {
     rounds.push(Round { ..round_of([]), holes })
   }
 
-  trends(rounds, Game(rounds).yardstick).map(trend => trend.verdict)
+  trends(rounds).map(trend => trend.verdict)
 }
 
 test "only about one in twenty golfers who never changed is told that anything has" {

@@ -2,6 +2,7 @@
 // Both halves are measured by one yardstick, so a difference between them is a change in her play.
 import ./area { Area }
 import ./gains { Strokes, Yardstick, rounded, total }
+import ./practice { Game }
 import ./round { Round, latest }
 import ./step { count_played }
 
@@ -34,6 +35,9 @@ pub fn is_long_enough(round: Round) -> Bool { count_played(round) >= least_holes
 
 // The latest rounds that are long enough to compare, from rounds that are oldest first.
 pub fn comparable(rounds: [Round]) -> List<Round> {
+  spec long = rounds.filter(round => count_played(round) >= 6)
+  claim result == long[max(0, long.size - 20)..]
+
   latest(rounds.filter(is_long_enough), most_rounds)
 }
 
@@ -41,8 +45,21 @@ pub fn comparable(rounds: [Round]) -> List<Round> {
 pub fn count_earlier(rounds: Int) -> Int { rounds - rounds / 2 }
 
 // It's empty until there are enough rounds.
-pub fn trends(rounds: [Round], yardstick: Yardstick) -> List<Trend> {
-  counted = comparable(rounds)
+pub fn trends(rounds: [Round]) -> List<Trend> {
+  claim result.is_empty() == (comparable(rounds).size < 4)
+
+  compare(comparable(rounds), Game(rounds).yardstick)
+}
+
+// Two diaries with the same rounds to compare get the same figures, dots and verdicts, whatever
+// else they hold.
+pub proof fn compared_rounds_decide(one: [Round], other: [Round]) {
+  require identical(comparable(one), comparable(other))
+
+  claim if trends(one) returns first and trends(other) returns second { first == second }
+}
+
+fn compare(counted: [Round], yardstick: Yardstick) -> List<Trend> {
   if counted.size < least_rounds { return [] }
   Area.all.map(area => trend(counted, count_earlier(counted.size), area, yardstick, least_errors))
 }

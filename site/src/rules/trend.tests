@@ -1,5 +1,5 @@
 import ./chain { learn }
-import ./helpers { round_of }
+import ./helpers { AnyHole, round_of }
 
 // Against the starting guesses, two putts from 15 feet gain nothing, and three lose a stroke.
 fn nine_holes(three_putts: Int) -> Round {
@@ -11,7 +11,8 @@ fn nine_holes(three_putts: Int) -> Round {
 }
 
 fn trend_in(area: Area, three_putts: [Int]) -> Trend {
-  trends(three_putts.map(nine_holes), Yardstick(learn([]).forecast()))[Int(area)]
+  rounds = comparable(three_putts.map(nine_holes))
+  trend(rounds, count_earlier(rounds.size), area, Yardstick(learn([]).forecast()), least_errors)
 }
 
 test "fewer three-putts are an improvement, counted over 18 holes" {
@@ -35,10 +36,7 @@ test "a change that luck could explain isn't called one" {
 
 test "only the latest twenty rounds of six holes or more are compared" {
   short = round_of(List.filled(5, "140t in"[..]))
-  expect trends(
-    [nine_holes(0), short, nine_holes(0), nine_holes(0)],
-    Yardstick(learn([]).forecast()),
-  ).is_empty()
+  expect trends([nine_holes(0), short, nine_holes(0), nine_holes(0)]).is_empty()
   expect trend_in(:putting, [9] + List.filled(20, 0)).by_round == List.filled(20, Strokes.units(0))
 }
 
@@ -67,4 +65,21 @@ test "a change needs ten shots in each half, 2.7 standard errors and a quarter o
   // With no spread, these are changes of 0.2 and 0.3.
   expect judge(spell(10, 0, 0), spell(10, 2, 0)) == :steady
   expect judge(spell(10, 0, 0), spell(10, 3, 0)) == :improving
+}
+
+fn repeated(hole: AnyHole, times: Int) -> Round { round_of(List.filled(times, hole.line()[..])) }
+
+test "Progress is that of a diary with only the rounds that it compares" (
+  older: AnyHole,
+  short: AnyHole,
+  halves: [AnyHole; 2],
+) {
+  // Each begins with a shot, so that every hole counts toward the six.
+  compared = List.filled_by(20, index => {
+    line = "380t {halves[index / 10].line()}"
+    round_of(List.filled(6, line[..]))
+  })
+
+  diary = [repeated(older, 9)] + compared[..15] + [repeated(short, 5)] + compared[15..]
+  expect trends(diary) == trends(compared) and trends(diary).size == 6
 }
