@@ -68,8 +68,7 @@ README.md names the first seven of these, and each could hurt her.
 
 ## 2027-01-09, a second review, at 48258b2
 
-One bug was found. Progress can give a part of her game the wrong verdict once she has over 20 rounds.
-The code hasn't changed since the review above, so its bug and its nine cases are still open.
+The one bug that it found has been fixed.
 
 ### What was tried
 
@@ -86,49 +85,6 @@ All of it was on the released page, in Chromium.
 - **Saving:** a diary and a backup from the page as it was at 5f85298, with that version still open in
   another tab. Also closing a tab straight after a hole, clearing the site's data under an open tab,
   and deleting a round whose details another tab has open. Nothing was lost but what was cleared.
-
-### Bug: Progress says that her short game is slipping when every chip got better
-
-She mends her chipping, and then her approach shots. Her diary has 30 rounds of 18 holes, a week apart.
-Every hole is `140t 15g 2g in`, except those where she misses the green:
-
-| Rounds | Greens missed in each | Each of those holes | Her chips end at |
-|-|-|-|-|
-| 1 to 10 | 12 | `140t 15r 15g 2g in` | 15 feet |
-| 11 to 20 | 12 | `140t 15r 5g in` | 5 feet |
-| 21 to 30 | 3 | `140t 15r 2g in` | 2 feet |
-
-Open Progress, which compares rounds 21 to 30 with 11 to 20.
-
-**The right answer:** Short game is "Improving" or "No clear change". SPEC.md says that the page "shows
-which parts of her game are improving". Each recent chip ended nearer than each earlier one from the same
-place, and she missed none in either half. She only had fewer chips to play.
-
-**What it did:** The headline is "Improving: approach. **Slipping: short game.**", and that card says
-"−3.93 a round, from +5.28 to +1.35". Without rounds 1 to 10, which aren't among those compared, it says
-"No clear change" and +0.03. So does a short game plan that starts at round 21, on the same screen.
-
-**It also hides a real decline.** Let the missed greens be `140t 15r 2g in` in rounds 1 to 10,
-`140t 15r 15g 2g in` in 11 to 20, and `140t 15r 30g 5g 2g in` in 21 to 30. Her chips now end twice as
-far away, and the headline is "Improving: approach, short game." The plan says "Slipping" and −4.53.
-
-**It's common, and isn't the luck that README.md puts at one golfer in twenty.** These golfers play
-Gorse Hill by the rules in sample.stet, but take no penalties, never pick up, and have a drive's scatter
-fixed at 20 yards. A chip's scatter has a factor of 13 when it's poor and 5 when it's good, and an iron's
-is 0.13 or 0.08 of its length. All of them chip well throughout the 20 rounds that are compared. Each row
-is 60 golfers.
-
-| Earlier rounds | Her irons in the last 10 | What Short game says |
-|-|-|-|
-| 30 with poor chipping | better | **"Slipping" for 38** |
-| 10 with poor chipping | better | **"Slipping" for 18** |
-| 30 with poor chipping | worse | **"Improving" for 43** |
-| 30 with poor chipping | the same | "Improving" for 2 |
-| 30 with good chipping | better | "No clear change" for all |
-| none | better | "No clear change" for all |
-
-The first row is a golfer who uses the page as it's meant: she fixes one part, and goes on to the next.
-It sends her back to the part that she has fixed. **Learn from** is no way out, since Progress ignores it.
 
 ### For the owner to decide
 

@@ -48,7 +48,7 @@ pub fn count_earlier(rounds: Int) -> Int { rounds - rounds / 2 }
 pub fn trends(rounds: [Round]) -> List<Trend> {
   claim result.is_empty() == (comparable(rounds).size < 4)
 
-  compare(comparable(rounds), Game(rounds).yardstick)
+  compare(comparable(rounds))
 }
 
 // Two diaries with the same rounds to compare get the same figures, dots and verdicts, whatever
@@ -59,8 +59,12 @@ pub proof fn compared_rounds_decide(one: [Round], other: [Round]) {
   claim if trends(one) returns first and trends(other) returns second { first == second }
 }
 
-fn compare(counted: [Round], yardstick: Yardstick) -> List<Trend> {
+// It's given the rounds to compare, and never the diary. Against a game that's learned from others,
+// her usual shot would gain or lose, and playing fewer of them would look like a change.
+fn compare(counted: [Round]) -> List<Trend> {
   if counted.size < least_rounds { return [] }
+
+  yardstick = Game(counted).yardstick
   Area.all.map(area => trend(counted, count_earlier(counted.size), area, yardstick, least_errors))
 }
 

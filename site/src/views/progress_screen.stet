@@ -15,7 +15,7 @@ pub view ProgressScreen() {
 
   if analysis.choice != :all {
     <p class="alert">
-      "Progress and your plans ignore your choice of rounds to learn from, and go by your whole diary."
+      "Progress and your plans ignore your choice of rounds to learn from. Each goes by just the rounds that it compares."
     </p>
   }
   if analysis.trends.is_empty() {
@@ -33,7 +33,7 @@ pub view ProgressScreen() {
         <h1>{headline(analysis.trends)}</h1>
         <p>
           "Your last {@rounds.size - earlier} rounds against the {earlier} before them. "
-          "Each dot is a round's strokes gained on your usual game, scaled to 18 holes, so higher is better."
+          "Each dot is a round's strokes gained against a game learned from just these {@rounds.size} rounds, scaled to 18 holes, so higher is better."
         </p>
       </hgroup>
       if not diary.plans.is_empty() { <a class="button" href="#plans">"See your plans"</a> }

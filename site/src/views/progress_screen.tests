@@ -169,6 +169,7 @@ test "chipping that she mended long ago isn't blamed once she has fewer chips to
   expect tab.texts(css("h1")) == ["Nothing has clearly changed yet."]
   expect tab.texts(css(".badge"))[3] == "No clear change"
   expect tab.texts(css(".change"))[3] == "+0.03 a round, from 0.00 to +0.03"
+  expect tab.has_text(css("header hgroup"), "against a game learned from just these 20 rounds")
 }
 
 test "chipping that has got worse is slipping, as a plan over the same rounds says" {
