@@ -1,4 +1,5 @@
 // An older copy of a round or a plan never replaces the one that's saved.
+import json
 import test_tabs { BrowserTab, css, open_tab, wait }
 import ./helpers { log, marks, open_diary, open_plans, restore_from, set_last_day }
 import ./rules/backup
@@ -103,6 +104,20 @@ test "a round that another tab has deleted stays deleted, and the other changes 
   expect card(first, "Oak") == "1 4" and first.stored_file("rounds/heath") is none
 }
 
+test "a deletion that a tab never heard of is found before it tries its save again" {
+  first = fail_at_heath()
+  second = open_tab("/?screen=rounds&round=heath")
+  second.set_storage_full(true)
+  delete_round(second)
+  second.set_storage_full(false)
+  expect marks(first) == "3 2"
+
+  go_to(first, "Oak")
+  log_hole(first, 1, "140t in")
+  expect saved_round(first, "heath") is none and saved_round(first, "oak")?.count_finished() == 1
+  expect messages(first).size == 1
+}
+
 test "a tab that failed to save a plan drops its changes once another has saved it" {
   first = open_plans(golf.season(), [golf.plan_from(4)])
   first.set_storage_full(true)
@@ -153,4 +168,115 @@ test "Undo leaves a plan that another tab has restored since" {
   wait(1s)
   first.reload()
   expect first.texts(css(".dates")) == ["Jun 4, 2026 to Jun 7, 2026"]
+}
+
+type Course = heath | oak
+type Deed = log | delete | undo | restore
+data Move { is_second_tab: Bool, course: Course, deed: Deed, is_full: Bool }
+
+// What a tab should have, going by the rules in README.md. A deleted round is none.
+data TabModel { unsaved: Map<Text, Round?> = Map(), deleted: Round? = none, times_told: Int = 0 }
+
+fn TabModel.sees(self, id: Str, saved: Map<Text, Round?>) -> Round? {
+  if @unsaved.has(id) { @unsaved[id] } else { saved[id] }
+}
+
+fn saved_rounds(tab: BrowserTab) -> Map<Text, Round?> {
+  Map.of(Course.all, course => (Text(course.name), saved_round(tab, course.name)))
+}
+
+fn saved_round(tab: BrowserTab, id: Str) -> Round? {
+  json.try_decode<Round>((try tab.stored_file("rounds/{id}")).text())
+}
+
+fn round_at(course: Course, line: Str) -> Round {
+  Round { ..golf.round_of([line]), id: course.name, course: course.name }
+}
+
+// Returns whether she changed anything. Each shot has its own distance, so no two copies are alike.
+fn make(
+  move: Move,
+  distance: Int,
+  tab: BrowserTab,
+  edit model: TabModel,
+  saved: Map<Text, Round?>,
+) -> Bool {
+  id = move.course.name
+  match (move.deed, model.sees(id, saved)) {
+    (:log, some(round)) => {
+      go_to(tab, id)
+      log(tab, "{distance}f")
+      var longer = round
+      _ = longer.holes[0].play.apply(:add(golf.hole_of("{distance}f").shots[0]))
+      model.unsaved[id] = longer
+    }
+    (:delete, some(round)) => {
+      wait(11s)  // Any earlier Undo has gone by then.
+      go_to(tab, id)
+      delete_round(tab)
+      (model.unsaved[id], model.deleted) = (none, round)
+    }
+    (:undo, _) if tab.is_visible("Undo") => {
+      tab.click("Undo")
+      round = model.deleted.take() else panic("nothing was deleted")
+      if model.sees(round.id, saved) is not none { return false }
+      model.unsaved[round.id] = round
+    }
+    (:restore, none) => {
+      tab.click("Rounds")
+      restore_from(tab, backup.write([round_at(move.course, "{distance}t")], []).bytes)
+      model.unsaved[id] = round_at(move.course, "{distance}t")
+    }
+    else => return false
+  }
+
+  true
+}
+
+test "whatever two tabs do, and whichever saves fail, the saved copy wins" (moves: [Move; 12]) {
+  set_time_limit(120s)
+
+  // The third round keeps the sample away.
+  first = open_diary(Course.all.map(course => round_at(course, "140t")) + [golf.round_of([])])
+  tabs = [first, open_tab("/")]
+  var models = [TabModel {}, TabModel {}], saved = saved_rounds(first)
+  for position, move in moves {
+    (acting, other) = if move.is_second_tab { (1, 0) } else { (0, 1) }
+    for tab in tabs { tab.set_storage_full(move.is_full) }
+    has_changed = make(move, position + 1, tabs[acting], edit models[acting], saved)
+    wait(1s)
+
+    // Storage that's full may still take a deletion.
+    if has_changed and (not move.is_full or saved_rounds(first) != saved) {
+      for id, round in replace(edit models[acting].unsaved, Map()) {
+        if round == saved[id] { continue }
+        if models[other].unsaved.swap_remove(id) is some(lost)
+            and lost != saved[id]
+            and lost != round {
+          models[other].times_told += 1
+        }
+
+        saved[id] = round
+
+        // It has no room to tell the other tab, which a test above covers.
+        if move.is_full {
+          expect round is none and saved_round(first, id) is none
+          tabs[other].store_file("rounds/{id}", none)
+          wait(1s)
+        }
+      }
+    }
+
+    expect saved_rounds(first) == saved
+    for number, tab in tabs {
+      tab.click("Rounds")
+      tab.click("Download a backup")
+      shown = backup.read(tab.downloads().last()?.text() else "")?.golf_rounds else []
+      for id, _ in saved {
+        expect shown.first_where(round => round.id == id) == models[number].sees(id, saved)
+      }
+
+      expect messages(tab).count(it => it.ends_with("were dropped.")) == models[number].times_told
+    }
+  }
 }
