@@ -2,7 +2,7 @@
 
 ## 2027-01-09, at e9771d7
 
-One bug was found. It loses saved holes, but needs a failed save and a second tab.
+The one bug that it found has been fixed.
 
 ### What was tried
 
@@ -17,26 +17,6 @@ All of it was on the built page, in Chromium.
 - **Saving:** two tabs, a frozen tab, Back to a cached page, full storage, a damaged saved round, and
   Undo. Backups were cut short, doubled and edited, and had odd ids and dates.
 - **Size:** 1,500 rounds and 20 plans restore in a second, and the slowest screen opens in 1.2 s.
-
-### Bug: after a failed save, a tab erases the holes that another tab has saved since
-
-1. She has nine-hole rounds at Heath and at Oak. Heath's first hole is `140t 15g 2g in`.
-2. The browser's storage is full. In tab A she logs Heath's second hole as `140t 3g in`, and is told
-   "Your changes couldn't be saved on this device." She leaves the tab open.
-3. She makes room and opens tab B, where that hole is missing. She logs holes 2 to 9, each as
-   `380t 140r 12g 2g in`. After a reload, the round scores 35.
-4. Later, in tab A, she opens the round at **Oak** and logs `140t in`.
-
-**The right answer:** Heath keeps holes 3 to 9. They were saved, and tab A never touched them. README.md
-lets a later save win only when two tabs change a round "at the same moment", and step 4 is a later
-change to another round.
-
-**What it did:** Heath's card went from `3 4 4 4 4 4 4 4 4` to `3 2` and seven blank holes, and stayed
-so after a reload. Neither tab said that anything was lost, and there's no Undo. Until then, tab A went
-on showing its old card. Logging a hole of Heath in step 4 erases the others too.
-
-To fill the storage, call DevTools' `Storage.overrideQuotaForOrigin` with a `quotaSize` of 1, and wait
-33 seconds before step 2. Call it with no size to make room.
 
 ### For the owner to decide
 
@@ -63,8 +43,6 @@ README.md names the first seven of these, and each could hurt her.
 8. **A slow second tap on Next putt given can reopen the hole.** At 390 by 740, log `140t`, type `15g`
    and tap it. Reopen the hole is then under her finger, and takes a tap 0.45 s later, though not one
    0.3 s later. The putt stays, so giving it again scores 4, and not 3.
-9. **Undo can replace a fuller copy.** Delete a round, restore a backup with more of its holes, and press
-   Undo within its ten seconds. The shorter copy comes back in its place.
 
 ## 2027-01-09, a second review, at 48258b2
 

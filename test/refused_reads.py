@@ -10,8 +10,8 @@ from lib.chromium import Browser, Tab
 NOTICE = "Your diary couldn't be read"
 HEATH = "?screen=rounds&round=heath"
 
-# Reads fail while the tab's session has `refuse`, and writes go on working. It also counts the
-# writes that have begun and ended.
+# Reads fail while the tab's session has `refuse`, and writes while it has `full`. It also counts
+# the writes that have begun and ended.
 FLAKY = """{
     const transaction = IDBDatabase.prototype.transaction
     const count = name => sessionStorage[name] = Number(sessionStorage[name] ?? 0) + 1
@@ -21,6 +21,7 @@ FLAKY = """{
         const begun = transaction.call(this, stores, mode, ...rest)
         if (isWrite) {
             count('begun')
+            if (sessionStorage.full) queueMicrotask(() => begun.abort())
             begun.addEventListener('complete', () => count('saved'))
         }
         return begun
@@ -86,6 +87,52 @@ def test_a_tab_that_missed_a_save_cant_log_over_it(browser):
     tab.wait_for_text(NOTICE)
     assert tab.run("document.querySelector('#distance') == null")
     assert "Download what this tab has" in tab.text()
+
+
+def test_undo_doesnt_bring_a_round_back_over_one_that_cant_be_seen(browser):
+    tab = Tab(browser, HEATH, FLAKY)
+    tab.run("document.querySelector('[aria-label=\"More for this round\"]').click()")
+    tab.wait_for_text("Delete this round")
+    tab.run("[...document.querySelectorAll('[role=menuitem]')].at(-1).click()")
+    tab.wait_until("sessionStorage.saved == 1")
+    tab.run("document.querySelector('.toast button').focus()")  # It stays while it has the focus.
+    tab.run("sessionStorage.refuse = true")
+    other = Tab(browser, "?screen=rounds", FLAKY)
+    other.choose_file(backup(finished=9))
+    tab.wait_for_text(NOTICE)
+
+    tab.click("Undo")
+    tab.wait_for_text("wasn't brought back")
+    assert tab.run("sessionStorage.begun") == "1"
+
+
+def test_a_failed_save_isnt_tried_again_until_its_round_can_be_read(browser):
+    tab = Tab(browser, f"{HEATH}&hole=3", FLAKY)
+    tab.run("sessionStorage.full = true")
+    log(tab, "140t")
+    tab.wait_for_text("couldn't be saved")
+    tab.run("delete sessionStorage.full; sessionStorage.refuse = true")
+    log(tab, "9g")
+    tab.wait_for_text(NOTICE)
+    assert tab.run("sessionStorage.begun") == "1" and "Download what this tab has" in tab.text()
+
+
+def test_a_tab_that_drops_its_changes_writes_nothing_over_the_others_next_hole(browser):
+    tab = Tab(browser, f"{HEATH}&hole=3", FLAKY)
+    tab.run("sessionStorage.full = true")
+    log(tab, "140t 3g in")
+    tab.wait_for_text("couldn't be saved")
+    tab.run("delete sessionStorage.full")
+    other = Tab(browser, f"{HEATH}&hole=3", FLAKY)
+    for hole in range(3, 10):
+        other.wait_for_text(f"Hole {hole}")
+        log(other, "380t 140r 12g 2g in")
+        other.wait_until(f"sessionStorage.saved == {hole - 2}")
+        if hole < 9:
+            other.click(f"On to hole {hole + 1}")
+
+    tab.wait_until("document.querySelector('.round-score strong')?.innerText == 30")
+    assert tab.text().count("were dropped") == 1 and tab.run("sessionStorage.begun") == "1"
 
 
 def test_no_screen_is_drawn_before_the_diary_is_read(browser):

@@ -1,5 +1,6 @@
 // Her rounds and plans, which are saved in the browser, and the sample that stands in until she has
 // a round.
+import locale
 import storage
 import time { Date }
 import widgets/toasts
@@ -13,10 +14,18 @@ import ./rules/round { Length, Par, Round, blank_round, in_order }
 import ./rules/sample
 import ./rules/shorthand { Closing }
 import ./rules/shot { Surface }
+import ./shelf { shelf }
 
 // Each round and plan is a record of its own, so two tabs can work on different ones at once.
-live saved = storage.records<Round>("rounds")
-live saved_plans = storage.records<Plan>("plans")
+live round_records = storage.records<Round>("rounds")
+live plan_records = storage.records<Plan>("plans")
+
+// Every change goes through these, so that an older copy is never saved over a newer one.
+live saved =
+  shelf(@round_records, "rounds", on.drop: tell_dropped(name_round(value.record), value.is_deleted))
+
+live saved_plans =
+  shelf(@plan_records, "plans", on.drop: tell_dropped(name_plan(value.record), value.is_deleted))
 
 // The sample can be changed like any diary, but is never saved.
 var samples = Map.of(sample.sample_season(), round => (round.id, round))
@@ -29,8 +38,8 @@ pub live is_loading = @saved.is_loading or @saved_plans.is_loading
 // date.
 pub live is_unavailable = @saved.is_unavailable or @saved_plans.is_unavailable
 
-pub live unreadable_count = @saved.unreadable.size
-pub live unreadable_plan_count = @saved_plans.unreadable.size
+pub live unreadable_count = @saved.unreadable_count
+pub live unreadable_plan_count = @saved_plans.unreadable_count
 pub live own_rounds = in_order(@saved.all.values())
 pub live own_plans = latest_first(@saved_plans.all.values())
 pub live has_own_data = not (@own_rounds.is_empty() and @own_plans.is_empty())
@@ -116,9 +125,13 @@ pub action delete_round(round: Round) {
   overlap if running
 
   was_sample = copy @is_sample
-  if was_sample { _ = @samples.swap_remove(round.id) } else { @saved.remove(round.id) }
+  if was_sample { _ = @samples.swap_remove(round.id) } else { @saved.set(round.id, none) }
   if await toasts.show_with_button("Deleted the round at {round.course}.", "Undo") {
-    if was_sample { @samples[round.id] = round } else { @saved.set(round.id, round) }
+    if was_sample {
+      @samples[round.id] = round
+    } else if may_bring_back(name_round(round), @saved.all.has(round.id)) {
+      @saved.set(round.id, round)
+    }
   }
 }
 
@@ -144,9 +157,13 @@ pub action delete_plan(plan: Plan) {
   overlap if running
 
   was_sample = copy @is_sample
-  if was_sample { _ = @sample_plans.swap_remove(plan.id) } else { @saved_plans.remove(plan.id) }
+  if was_sample { _ = @sample_plans.swap_remove(plan.id) } else { @saved_plans.set(plan.id, none) }
   if await toasts.show_with_button("Deleted the {plan.area.label.lower_ascii()} plan.", "Undo") {
-    if was_sample { @sample_plans[plan.id] = plan } else { @saved_plans.set(plan.id, plan) }
+    if was_sample {
+      @sample_plans[plan.id] = plan
+    } else if may_bring_back(name_plan(plan), @saved_plans.all.has(plan.id)) {
+      @saved_plans.set(plan.id, plan)
+    }
   }
 }
 
@@ -159,4 +176,31 @@ pub fn restore(backed_up: Backup) -> Backup? {
   for plan in missing.practice_plans { @saved_plans.set(plan.id, plan) }
   @is_sample_chosen = false
   missing
+}
+
+// Undo only adds what the diary is known to lack. Otherwise this tells her why it didn't.
+fn may_bring_back(name: Str, is_in_diary: Bool) -> Bool {
+  if @is_unavailable {
+    toasts.show("Your diary can't be read, so the {name} wasn't brought back.", kind: :error)
+  } else if is_in_diary {
+    toasts.show("The {name} is already in your diary.")
+  }
+
+  not (@is_unavailable or is_in_diary)
+}
+
+// She's in the other tab when this happens, so the message stays until she dismisses it.
+fn tell_dropped(name: Str, is_deleted: Bool) {
+  deed = if is_deleted { "deleted" } else { "changed" }
+  toasts.show(
+    "Another tab {deed} the {name}, so your unsaved changes to it were dropped.",
+    kind: :warning,
+    duration: 0s,
+  )
+}
+
+fn name_round(round: Round) -> Text { "round at {round.course} on {locale.date(round.date)}" }
+
+fn name_plan(plan: Plan) -> Text {
+  "{plan.area.label.lower_ascii()} plan from {locale.date(plan.start)}"
 }

@@ -1,5 +1,6 @@
 // An older copy of a round or a plan never replaces the one that's saved.
 import json
+import random
 import test_tabs { BrowserTab, css, open_tab, wait }
 import ./helpers { log, marks, open_diary, open_plans, restore_from, set_last_day }
 import ./rules/backup
@@ -56,6 +57,7 @@ test "a tab that failed to save a round drops its changes once another has saved
   set_time_limit(120s)
   (first_hole, expected) = each((2, "3 4 4 4 4 4 4 4 4"), (3, "3  4 4 4 4 4 4 4"))
   first = fail_at_heath()
+  if first_hole == 3 { first.click("Dismiss") }
   second = open_tab("/?screen=rounds&round=heath")
   for hole in first_hole..=9 { log_hole(second, hole, four) }
   expect marks(first) == expected
@@ -233,8 +235,21 @@ fn make(
   true
 }
 
-test "whatever two tabs do, and whichever saves fail, the saved copy wins" (moves: [Move; 12]) {
+// A move in a page is slow, so there are a few long runs in place of hundreds of short ones.
+fn draw_moves(seed: Int) -> List<Move> {
+  deeds: List<Deed> = [:log, :log, :log, :delete, :undo, :undo, :restore, :restore]
+  var rng = random.new(seed)
+  List.filled_by(40, _ => Move {
+    is_second_tab: rng.below(2) == 0,
+    course: Course.all[rng.below(2)],
+    deed: deeds[rng.below(deeds.size)],
+    is_full: rng.below(2) == 0,
+  })
+}
+
+test "whatever two tabs do, and whichever saves fail, the saved copy wins" {
   set_time_limit(120s)
+  moves = draw_moves(seed: each(0..8))
 
   // The third round keeps the sample away.
   first = open_diary(Course.all.map(course => round_at(course, "140t")) + [golf.round_of([])])
@@ -246,24 +261,21 @@ test "whatever two tabs do, and whichever saves fail, the saved copy wins" (move
     has_changed = make(move, position + 1, tabs[acting], edit models[acting], saved)
     wait(1s)
 
-    // Storage that's full may still take a deletion.
-    if has_changed and (not move.is_full or saved_rounds(first) != saved) {
-      for id, round in replace(edit models[acting].unsaved, Map()) {
-        if round == saved[id] { continue }
-        if models[other].unsaved.swap_remove(id) is some(lost)
-            and lost != saved[id]
-            and lost != round {
-          models[other].times_told += 1
-        }
+    for id, round in copy models[acting].unsaved {
+      // Storage that's full may still take a deletion.
+      is_deleted = round is none and saved_round(first, id) is none
+      if not has_changed or (move.is_full and not is_deleted) { continue }
+      _ = models[acting].unsaved.swap_remove(id)
+      if round == saved[id] { continue }
 
-        saved[id] = round
+      lost = models[other].unsaved.swap_remove(id) else saved[id]
+      if lost != saved[id] and lost != round { models[other].times_told += 1 }
+      saved[id] = round
 
-        // It has no room to tell the other tab, which a test above covers.
-        if move.is_full {
-          expect round is none and saved_round(first, id) is none
-          tabs[other].store_file("rounds/{id}", none)
-          wait(1s)
-        }
+      // It has no room to announce that, which a test above covers.
+      if move.is_full {
+        for tab in tabs { tab.store_file("rounds/{id}", none) }
+        wait(1s)
       }
     }
 
