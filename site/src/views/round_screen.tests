@@ -201,6 +201,24 @@ test "Give the last putts leaves a hole that she picked up on, until she reopens
   expect give_putts(tab) == "Finished hole 1 with a given putt." and marks(tab) == "3 3 ✕"
 }
 
+const left_open = "Hole 1 is still open, since you haven't entered what you typed there."
+
+test "Give the last putts leaves the hole that she's typing on, and keeps her typing" {
+  tab = open_diary([golf.round_of(["140t 15g", "140t 15g"])], "/?screen=rounds&round=round-1")
+  tab.type("Distance to the hole", "8g 4g in")
+  expect give_putts(tab) == "Finished hole 2 with a given putt. {left_open}"
+  expect marks(tab) == "… 3" and tab.value("Distance to the hole") == "8g 4g in"
+  expect give_putts(tab) == left_open
+  tab.press_in("Distance to the hole", "enter")
+  expect marks(tab) == "4 3"
+}
+
+test "spaces alone don't keep a hole from its given putt" {
+  tab = open_diary([golf.round_of(["140t 15g", "140t 15g"])], "/?screen=rounds&round=round-1")
+  tab.type("Distance to the hole", "   ")
+  expect give_putts(tab) == "Finished holes 1 and 2 with given putts." and marks(tab) == "3 3"
+}
+
 test "two tabs that both give the last putts add only one to a hole" {
   first = open_diary([golf.round_of(["140t 15g"])], "/?screen=rounds&round=round-1")
   second = open_tab("/?screen=rounds&round=round-1")
