@@ -219,6 +219,62 @@ test "spaces alone don't keep a hole from its given putt" {
   expect give_putts(tab) == "Finished holes 1 and 2 with given putts." and marks(tab) == "3 3"
 }
 
+type Aside = give_putts | par | correction | insert | remove | surface | details | same_hole
+
+fn step_aside(tab: BrowserTab, aside: Aside) {
+  match aside {
+    :give_putts => _ = give_putts(tab)
+    :par => tab.type("Par", "Par 5")
+    :correction => {
+      tab.type("Distance of shot 1", "150")
+      tab.press("enter")
+    }
+    :insert | :remove => {
+      tab.click("More for shot 1")
+      tab.click(if aside == :insert { "Insert a shot before it" } else { "Remove this shot" })
+    }
+    :surface => tab.click("Sand")
+    :details => {
+      begin(tab, :details)
+      tab.click("Save")
+    }
+    :same_hole => tab.click("Hole 2")
+  }
+}
+
+test "whatever else she does on the round, the hole that she's typing on waits for her" {
+  set_time_limit(120s)
+  (logged, typed) = each(("140t 15g", "8"), ("140t 15g", " oops"), ("140t 30r", "5g x"))
+  round = golf.round_of(["140t 15g", logged])
+  tab = open_diary([round], "/?screen=rounds&round=round-1&hole=2")
+  tab.type("Distance to the hole", typed)
+  for aside in Aside.all {
+    step_aside(tab, aside)
+    expect marks(tab) == "3 …" and tab.value("Distance to the hole") == typed
+  }
+}
+
+test "a hole is held open only while her typing is in its field, and named only if that mattered" {
+  set_time_limit(120s)
+  round = golf.round_of(["140t 15g", "140t 30r"])
+  tab = open_diary([round], "/?screen=rounds&round=round-1")
+  tab.type("Distance to the hole", "8g")
+  match each(0..4) {
+    0 => tab.type("Distance to the hole", "")
+    1 => tab.press("enter")
+    2 => {
+      tab.click("Rounds")
+      tab.back()
+    }
+    else => {
+      tab.click("Hole 2")
+      tab.type("Distance to the hole", "8g")
+    }
+  }
+
+  expect give_putts(tab) == "Finished hole 1 with a given putt."
+}
+
 test "two tabs that both give the last putts add only one to a hole" {
   first = open_diary([golf.round_of(["140t 15g"])], "/?screen=rounds&round=round-1")
   second = open_tab("/?screen=rounds&round=round-1")
