@@ -20,7 +20,7 @@ All of it was on the built page, in Chromium.
 
 ### For the owner to decide
 
-README.md names the first seven of these, and each could hurt her.
+README.md names the first six of these, and each could hurt her.
 
 1. **Her worst part of the game can rank last.** In four rounds with six holes each of
    `140t 15s 15s 15r 5g in`, six of `140t 5g in` and six of `140t 5g 2g in`, she misses 48 of 48 bunker
@@ -30,17 +30,15 @@ README.md names the first seven of these, and each could hurt her.
    and one of `510t+1 x` gives 73.9. Twenty of that same round give 93.0, with 24.95 strokes from that
    tee. The other way, 12 such fours and six of `380t 140f 15s x` give 74.6 and advise approach shots.
    If those six were really `380t 140f 15s 15s 15s 15s 12g 2g in`, it's 96.0 and bunkers.
-3. **Give the last putts can record a wrong score, and has no Undo.** With `140t 15g` logged and
-   `8g 4g in` typed but not entered, it drops the typing and scores 3, and not 4. A hole that she's
-   still logging at `140t 60g` also scores 3, with a putt from 60 feet learned as left at 2.
-4. **It skips `140t 15g x`,** and says so. This is the open question at the top of README.md.
-5. **A damaged saved round can be lost for good.** A downloaded backup leaves it out, and restoring an
+3. **Give the last putts can record a wrong score, and has no Undo.** A hole that she's still logging at
+   `140t 60g` scores 3, with a putt from 60 feet learned as left at 2.
+4. **A damaged saved round can be lost for good.** A downloaded backup leaves it out, and restoring an
    older, blank copy replaces it without asking.
-6. **A misspelled key in a backup loses data with no warning.** README.md names `penalties`. A
+5. **A misspelled key in a backup loses data with no warning.** README.md names `penalties`. A
    misspelled `ending` also reopens the hole, and a misspelled `play` drops all of its shots.
-7. **Two tabs that save one round within 20 ms** lose one of the two holes, with no message. At 100 ms
+6. **Two tabs that save one round within 20 ms** lose one of the two holes, with no message. At 100 ms
    both were kept.
-8. **A slow second tap on Next putt given can reopen the hole.** At 390 by 740, log `140t`, type `15g`
+7. **A slow second tap on Next putt given can reopen the hole.** At 390 by 740, log `140t`, type `15g`
    and tap it. Reopen the hole is then under her finger, and takes a tap 0.45 s later, though not one
    0.3 s later. The putt stays, so giving it again scores 4, and not 3.
 

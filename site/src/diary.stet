@@ -100,9 +100,9 @@ pub fn log_line(id: HoleId, line: Str, first_surface: Surface, button: Closing) 
 }
 
 // Returns the positions of the holes that it finished.
-pub fn give_last_putts(id: Str) -> List<Size> {
+pub fn give_last_putts(id: Str, typing_on: Size?) -> List<Size> {
   var finished = List<Size>()
-  change_round(id, round => finished = round.give_last_putts())
+  change_round(id, round => finished = round.give_last_putts(typing_on))
   finished
 }
 

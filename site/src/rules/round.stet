@@ -113,19 +113,20 @@ pub fn Round.next_open(self, start: Size) -> Size? {
 }
 
 // Gives the next putt on each open hole whose last shot is on the green, and returns their
-// positions.
-pub fn Round.give_last_putts(edit self) -> List<Size> {
+// positions. It leaves out the hole that she's typing on, which has shots still to come.
+pub fn Round.give_last_putts(edit self, typing_on: Size?) -> List<Size> {
   spec before = old @holes
 
   // It names just those holes, in order, and changes nothing but them.
   claim every position: Size {
-    result.has(position) == (position < before.size and is_open_on_green(before[position]))
+    result.has(position)
+      == (position < before.size and position != typing_on and is_open_on_green(before[position]))
   }
 
   claim every later in 1..result.size { result[later - 1] < result[later] }
   claim identical(self, Round { ..old self, holes: @holes }) and @holes.size == before.size
   claim every position, hole in before {
-    if is_open_on_green(hole) {
+    if position != typing_on and is_open_on_green(hole) {
       has_putt_given(hole, @holes[position])
     } else {
       @holes[position] == hole
@@ -139,6 +140,7 @@ pub fn Round.give_last_putts(edit self) -> List<Size> {
 
   var finished = List<Size>()
   for position in 0..@holes.size {
+    if position == typing_on { continue }
     edit play = @holes[position].play
 
     // `apply` refuses a hole that has ended, so one that she picked up on stays without a score.

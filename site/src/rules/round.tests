@@ -32,24 +32,25 @@ test "the last putt is given on each open hole that's on the green, however far 
   others = ["140t 15g in", "140t 30r", "140t 15g 10r", "140t 15g x", "140t 15g+1 x", "x"]
   var round = round_of(["140t 999g"] + others + ["1g+1"])
   given = round_of(["140t 999g 2g in"] + others + ["1g+1 2g in"])
-  expect round.give_last_putts() == [0, 7] and round == given
-  expect round.give_last_putts() == [] and round == given
+  expect round.give_last_putts(none) == [0, 7] and round == given
+  expect round.give_last_putts(none) == [] and round == given
 }
 
 test "giving the last putts is the same as typing 2g in on those holes" (
   holes: [(AnyHole, Bool); 9],
+  typing_on: Size?,
 ) {
   var typed = List<Text>(), in_full = List<Text>(), positions = List<Size>()
   for position, (hole, is_open) in holes {
     line = if is_open { hole.line().cut_last(' ').0 } else { hole.line() }
-    is_given = is_open and hole.shots[hole.size - 1].0 is :lag | :tap_in
+    is_given = is_open and position != typing_on and hole.shots[hole.size - 1].0 is :lag | :tap_in
     typed.push(line)
     in_full.push(if is_given { "{line} 2g in" } else { line })
     if is_given { positions.push(position) }
   }
 
   var round = round_of(typed.map(line => line[..]))
-  expect round.give_last_putts() == positions
+  expect round.give_last_putts(typing_on) == positions
   expect round == round_of(in_full.map(line => line[..]))
 }
 

@@ -12,6 +12,7 @@ import ./hole_panel { HolePanel }
 import ./round_dialog { RoundDialog }
 import ./round_gains { RoundGains }
 import ./scorecard { Scorecard }
+import ./shot_form
 import ./words { against_par, progress }
 
 pub view RoundScreen(id: Str, edit hole_number: Int) {
@@ -85,17 +86,29 @@ view RoundMenu(round: Round) {
 }
 
 fn give_last_putts(round: Round) {
-  numbers = diary.give_last_putts(round.id).map(position => "{position + 1}")
-  var message = match numbers {
-    [] => "There were no open holes with a last shot on the green."
-    [only] => "Finished hole {only} with a given putt."
-    [.., last] =>
-      "Finished holes {numbers[..numbers.size - 1].join(", ")} and {last} with given putts."
+  typing_on = copy shot_form.typing_on
+  numbers = diary.give_last_putts(round.id, typing_on).map(position => "{position + 1}")
+  var sentences: List<Text> = match numbers {
+    [] => []
+    [only] => ["Finished hole {only} with a given putt."]
+    [.., last] => [
+      "Finished holes {numbers[..numbers.size - 1].join(", ")} and {last} with given putts.",
+    ]
+  }
+
+  if typing_on is some(position) and round.holes[position].play.is_last_shot_on_green() {
+    sentences.push(
+      "Hole {position + 1} is still open, since you haven't entered what you typed there."
+    )
+  }
+
+  if sentences.is_empty() {
+    sentences.push("There were no open holes with a last shot on the green.")
   }
 
   if round.holes.any(hole => hole.play.ending == :abandoned and hole.play.is_last_shot_on_green()) {
-    message += " A hole that you picked up on has to be reopened first."
+    sentences.push("A hole that you picked up on has to be reopened first.")
   }
 
-  toasts.show(message, duration: 10s)
+  toasts.show(sentences.join(" "), duration: 10s)
 }

@@ -5,6 +5,9 @@ import ../rules/hole { Hole }
 import ../rules/shorthand { Closing, Mistake, letter, likely_surface }
 import ../rules/shot { Distance, Surface, max_distance }
 
+// The position of the hole that's showing, while it has typing that she hasn't entered.
+pub var typing_on: Size? = none
+
 pub view ShotForm(id: HoleId, hole: Hole, known_length: Distance?) {
   var line = ""
   var chosen: Surface? = none
@@ -12,6 +15,15 @@ pub view ShotForm(id: HoleId, hole: Hole, known_length: Distance?) {
   live surface = @chosen else likely_surface(hole)
   live offered = if hole.shots.is_empty() and @surface == :tee { known_length } else { none }
   live has_no_shot = hole.shots.is_empty() and @line.is_blank()
+
+  task mark_typing {
+    run while not @line.is_blank()
+    restart on id
+
+    @typing_on = id.position
+    on_exit(() => @typing_on = none)
+    await sleep(forever)
+  }
 
   fn log(words: Text, button: Closing) {
     // A new shot or a message pushes the controls down. This acts once that has been drawn.
