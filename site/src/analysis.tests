@@ -158,3 +158,21 @@ test "a last shot with two penalties loses three strokes, and is a miss" {
   tab.click("Practice")
   expect ranked(tab, "Approach", ".evidence").starts_with("You've missed 1 of 1,")
 }
+
+const freak = "2g+4 2g+4 2g+4 in"
+
+test "a freak hole doesn't make impossible figures of situations that it has no shot from" {
+  tab = open_diary([golf.round_of([freak, "380t 140r 12g x"])])
+  expect usual_18(tab) == "210.0"
+
+  // At a scale of 2, the guesses are 3.0, 6.4 and 9.2. From the rough that's (1 + 3 + 12.8) / 3,
+  // and from the tee (1 + 5.6 + 18.4) / 3.
+  tab.click("Situations")
+  places = ["Green, 1–3 ft", "Green, 11–20 ft", "Rough, 101–150 yd", "Tee, 331–390 yd"]
+  expect places.flat_map(place => tab.texts(css(".map [aria-label='{place}']")))
+    == ["1–3 ft 15.00", "11–20 ft 3.00", "5.60", "8.33"]
+}
+
+test "a freak hole that's all she has played is still her average" {
+  expect usual_18(open_diary([golf.round_of([freak])])) == "270.0"
+}
