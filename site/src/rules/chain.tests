@@ -52,10 +52,18 @@ test "leads are merged across penalties, and the most common comes first" {
   ]
 }
 
+fn has_finished_from(situation: Situation, holes: [Hole]) -> Bool {
+  holes.any(hole => hole.ending == :holed and hole.shots.any(it => situation_of(it) == situation))
+}
+
 // Averages over the logged shots again and again until the figures settle. It uses neither steps
 // nor equations.
 fn slow_strokes(holes: [Hole], scale: F64) -> List<F64> {
-  guesses = all_situations.map(situation => 1.0 + scale * (starting_guess(situation) - 1.0))
+  guesses = all_situations.map(situation => {
+    own_scale = if has_finished_from(situation, holes) { scale } else { min(scale, 2.0) }
+    1.0 + own_scale * (starting_guess(situation) - 1.0)
+  })
+
   var strokes = guesses
   loop {
     var totals = guesses.map(guess => 2.0 * guess)
@@ -118,6 +126,16 @@ test "the forecast matches the slow model for any shots, penalties and endings" 
   for situation in all_situations {
     // The model's error grows with the figure, and a hole of many shots makes that large.
     expect is_near(forecast.from(situation) / expected[situation.index()], 1.0)
+  }
+}
+
+test "however she has scored, a situation with no shot needs under twice its starting guess" (
+  wild: List<WildHole>,
+) {
+  chain = learn(diary_of(wild.map(it => it.logged())))
+  forecast = chain.forecast()
+  for situation in all_situations.filter(it => chain.shots_from(it) == 0) {
+    expect forecast.from(situation) < 2.0 * starting_guess(situation)
   }
 }
 
