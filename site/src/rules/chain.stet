@@ -14,6 +14,10 @@ import ./step { Outcome, Step, steps_of }
 // usual, and gives an answer for a situation that she has never got out of.
 pub const guess_weight = 2.0
 
+// The scale is fitted to her finished holes, and one freak hole can make it huge. So this is as far
+// as it goes in a situation that none of them has a shot from.
+const most_unfitted_scale = 2.0
+
 // These are rough figures, band by band, for someone who scores in the low nineties.
 const fairway_guesses: List<F64> = [2.6, 2.85, 3.2, 3.55, 3.95, 4.35, 4.75, 5.1, 5.5, 6.1]
 const green_guesses: List<F64> = [1.1, 1.5, 1.8, 2.0, 2.2, 2.5]
@@ -33,6 +37,7 @@ table extra_strokes(surface: Surface) -> F64 {
 pub type Chain {
   pub readonly counts: Map<Step, Int>,  // How many times she has made each step.
   guess_scale: F64,                     // It multiplies each guess's strokes after the first.
+  fitted: Set<Situation>,               // Those that a finished hole has a shot from.
 }
 
 pub fn learn(rounds: [Round]) -> Chain {
@@ -49,9 +54,10 @@ pub fn learn(rounds: [Round]) -> Chain {
 
   // The scale goes by nothing but what's tallied from the finished holes.
   claim identical(result.guess_scale, tally(rounds).finished.guess_scale())
+  claim identical(result.fitted, tally(rounds).finished.situations())
 
   Tally { counts, finished } = tally(rounds)
-  Chain { counts, guess_scale: finished.guess_scale() }
+  Chain { counts, guess_scale: finished.guess_scale(), fitted: finished.situations() }
 }
 
 type Tally { counts: Map<Step, Int>, finished: Finished }
@@ -181,9 +187,11 @@ fn Finished.guess_scale(self) -> F64 {
 }
 
 fn Finished.strokes_needed(self, guess_scale: F64) -> F64 {
-  forecast = Chain { counts: @counts, guess_scale }.forecast()
+  forecast = Chain { counts: @counts, guess_scale, fitted: @situations() }.forecast()
   @starts.sum(start => forecast.from(start))
 }
+
+fn Finished.situations(self) -> Set<Situation> { Set.of(@counts.map((step, _) => step.from)) }
 
 pub fn Chain.shots_from(self, situation: Situation) -> Int {
   var shots = 0
@@ -243,7 +251,8 @@ pub fn Chain.forecast_if(self, scale: fn(Step) -> F64) -> Forecast {
 }
 
 fn Chain.guess_equation(self, situation: Situation) -> Equation {
-  guess = 1.0 + @guess_scale * (starting_guess(situation) - 1.0)
+  scale = if @fitted.has(situation) { @guess_scale } else { min(@guess_scale, most_unfitted_scale) }
+  guess = 1.0 + scale * (starting_guess(situation) - 1.0)
   var coefficients = List.filled(situation_count, 0.0)
   coefficients[situation.index()] = guess_weight
   Equation { coefficients, total: guess_weight * guess }
