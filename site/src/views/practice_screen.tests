@@ -132,3 +132,39 @@ test "what's said of a miss is true of the shots that are counted as misses" {
     "A penalty counts as a miss, unless it's on the last shot of a hole that you're still logging.",
   )
 }
+
+const two_putts = "140t 15g 2g in"
+const three_putts = "140t 15g 5g 2g in"
+
+test "a saving is shown to the nearest tenth, however close it is to the next" {
+  // These save 0.647 and 1.446.
+  (good, saving, totals) = each((6, "0.6", "60.0 59.4"), (3, "1.4", "66.0 64.6"))
+  lines = List.filled(good, two_putts[..]) + List.filled(9 - good, three_putts[..])
+  tab = open_diary([golf.round_of(lines)])
+  expect tab.texts(css(".lead strong")) == ["{saving} strokes a round"]
+  expect tab.texts(css(".saving"))[0] == saving
+    and tab.texts(css(".stats dd"))[..2].join(" ") == totals
+  helpers.start_plan(tab, "2026-03-02")
+  expect tab.texts(css(".hope strong")) == [saving]
+}
+
+test "her score with fewer misses is to the nearest tenth" {
+  // It's 67.5 less 1.0516.
+  tab = open_diary([golf.round_of([two_putts, three_putts, three_putts, "140t 15r 15g 2g in"])])
+  expect tab.texts(css(".stats dd"))[..2] == ["67.5", "66.4"]
+}
+
+test "an estimate of her usual 18 holes is to the nearest tenth" {
+  // It's 73.6455.
+  expect helpers.usual_18(open_diary([golf.round_of([two_putts, three_putts, "380t 140r x"])]))
+    == "73.6"
+}
+
+test "a part whose saving shows as 0.0 is neither advised nor marked as the best" {
+  // Putting saves 0.0494 and 0.0346.
+  (good, last) = each((1, "380t 140r x"), (10, two_putts))
+  tab = open_diary([golf.round_of(List.filled(good, two_putts[..]) + [three_putts, last])])
+  tab.type("Share of misses to fix", "5")
+  expect tab.texts(css(".saving")) == List.filled(6, "0.0")
+  expect tab.texts(css("h1")) == ["It's too soon to say."] and tab.count(css(".best")) == 0
+}

@@ -219,3 +219,16 @@ test "older rounds, short rounds and her choice of rounds change nothing on the 
   tab.click("Progress")
   expect charts(tab) == before
 }
+
+test "a chart is read out to the nearest tenth, while its dots keep their hundredths" {
+  rounds = List.filled_by(4, index => {
+    poor = List.filled([0, 0, 2, 4][index], "140t 15g 5g 2g in"[..])
+    golf.round_of(poor + List.filled(7 - poor.size, "140t 15g 2g in"[..]), day: index + 1)
+  })
+
+  // The last round loses 2.74 on 7 holes, which is 7.046 on 18.
+  tab = open_diary(rounds, "/?screen=progress")
+  expect tab.attribute(css("#dot-putting-3"), "data-tip") == "Heath, Mar 4, 2026: −7.05"
+  expect tab.attribute(css("article:last-child svg[role=group]"), "aria-label")
+    == "Strokes gained in each round: 3.2, 3.2, −1.9, −7.0"
+}
