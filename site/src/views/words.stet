@@ -1,11 +1,11 @@
 // How figures are written.
-import ../rules/gains { Strokes }
+import ../rules/gains { Precise, Strokes, count_tenths }
 import ../rules/round { Round }
 
 // An estimate doesn't deserve a second decimal place.
-pub fn tenths(strokes: Strokes) -> Text {
-  count = strokes.abs().div(10, :half_up).units
-  "{if strokes < 0.00 and count > 0 { "−" } else { "" }}{count / 10}.{count % 10}"
+pub fn tenths(figure: Precise) -> Text {
+  count = count_tenths(figure)
+  "{if count < 0 { "−" } else { "" }}{count.abs() / 10}.{count.abs() % 10}"
 }
 
 pub fn signed(gain: Strokes) -> Text {
@@ -31,6 +31,7 @@ pub fn progress(round: Round) -> Text {
 
 expect [3, 0, -1].map(against_par).join(" ") == "+3 E −1"
 expect tenths(1.75) == "1.8"
+expect tenths(0.647) == "0.6"
 expect tenths(-0.04) == "0.0"
 expect tenths(-12.26) == "−12.3"
 expect tenths(-0.05) == "−0.1"
