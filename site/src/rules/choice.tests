@@ -3,15 +3,15 @@ import ./practice { Game }
 
 test "each choice picks its rounds from the season, and learns her usual 18 holes from them" {
   (choice, first_day, usual) = each(
-    (Choice.all, 1, 6100),
-    (Choice.last(5), 4, 5800),
-    (Choice.last(10), 1, 6100),
-    (Choice.since(june(3)), 3, 5933),
-    (Choice.since(june(8)), 8, 5800),
+    (Choice.all, 1, "61.000000000"),
+    (Choice.last(5), 4, "58.000000000"),
+    (Choice.last(10), 1, "61.000000000"),
+    (Choice.since(june(3)), 3, "59.333333333"),
+    (Choice.since(june(8)), 8, "58.000000000"),
   )
   chosen = choice.pick(season())
   expect chosen == season()[first_day - 1..]
-  expect Game(chosen).usual_round().units == usual
+  expect Game(chosen).usual_round().text() == usual
 }
 
 test "the last 20 are twenty" {

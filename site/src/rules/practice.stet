@@ -5,7 +5,7 @@
 // includes the chips and putts that would no longer be needed.
 import ./area { Area, area_of, is_miss }
 import ./chain { Chain, Forecast }
-import ./gains { Strokes, Yardstick, rounded }
+import ./gains { Precise, Yardstick, count_tenths, precise }
 import ./round { Round }
 import ./situation { Situation, all_situations, situation_count }
 import ./step { Step, steps_of }
@@ -34,7 +34,7 @@ pub type Game {
   pub readonly yardstick: Yardstick,
   starts: List<Situation>,  // Where each hole that she played began.
   splits: List<Split>,      // One for each situation.
-  average: Strokes?,
+  average: Precise?,
 }
 
 pub fn Game.new(rounds: [Round]) -> Game {
@@ -43,7 +43,7 @@ pub fn Game.new(rounds: [Round]) -> Game {
 
   // If she has finished every hole that has a shot, her usual round is what she really averages.
   claim if is_all_finished(rounds) and holes_in(rounds) > 0 {
-    result.usual_round().units == 100 * 18 * strokes_in(rounds) / holes_in(rounds)
+    result.usual_round().units == 1_000_000_000 * 18 * strokes_in(rounds) / holes_in(rounds)
   }
 
   // What's learned then agrees with it. Over those holes, what she usually takes adds up to what
@@ -84,12 +84,11 @@ fn fits_scores(yardstick: Yardstick, rounds: [Round]) -> Bool {
   (expected - 100 * strokes).abs() <= holes
 }
 
-// Her strokes for 18 holes, which nobody knows if a hole with a shot is unfinished. It's cut to
-// hundredths, since rounding here and again to a tenth would turn 96.545 into 96.6.
-fn true_average(rounds: [Round]) -> Strokes? {
+// Her strokes for 18 holes, which nobody knows if a hole with a shot is unfinished.
+fn true_average(rounds: [Round]) -> Precise? {
   claim (result is not none) == (is_all_finished(rounds) and holes_in(rounds) > 0)
   claim if result is some(average) {
-    average.units == 100 * 18 * strokes_in(rounds) / holes_in(rounds)
+    average.units == 1_000_000_000 * 18 * strokes_in(rounds) / holes_in(rounds)
   }
 
   var strokes = 0, holes = 0
@@ -101,7 +100,7 @@ fn true_average(rounds: [Round]) -> Strokes? {
     }
   }
 
-  if holes == 0 { none } else { Strokes.units(1800 * strokes / holes) }
+  if holes == 0 { none } else { Precise.units(18_000_000_000 * strokes / holes) }
 }
 
 spec fn is_all_finished(rounds: [Round]) -> Bool {
@@ -147,11 +146,11 @@ fn Game.round_under(self, forecast: Forecast) -> F64 {
 
 // Her expected score for 18 holes like those that she has played. Where her average is known, the
 // forecast comes to the same, but only the average is exact.
-pub fn Game.usual_round(self) -> Strokes { @average else rounded(@round_under(@forecast)) }
+pub fn Game.usual_round(self) -> Precise { @average else precise(@round_under(@forecast)) }
 
 // The strokes saved in 18 holes by improving all of these parts at once. A gain in one situation
 // can change which misses are worth mending in another, so it repeats until nothing more is saved.
-pub fn Game.saving(self, areas: [Area], mended: Percent) -> Strokes {
+pub fn Game.saving(self, areas: [Area], mended: Percent) -> Precise {
   var best = copy @forecast
   loop {
     splits = split_shots(@chain, best)
@@ -167,7 +166,7 @@ pub fn Game.saving(self, areas: [Area], mended: Percent) -> Strokes {
     best = next
   }
 
-  rounded(@round_under(@forecast) - @round_under(best))
+  precise(@round_under(@forecast) - @round_under(best))
 }
 
 const negligible = 1e-9
@@ -186,10 +185,10 @@ fn scale(step: Step, split: Split, mended: Percent) -> F64 {
 
 pub data Opportunity {
   key area: Area,
-  saving: Strokes,
+  saving: Precise,
   shots: Int,
   misses: Int,
-  misses_per_round: F64,
+  misses_per_round: Precise,
   focus: Situation?,  // The situation whose misses cost the most in all.
 }
 
@@ -213,18 +212,23 @@ fn Game.opportunity(self, area: Area, mended: Percent) -> Opportunity {
     saving: @saving([area], mended),
     shots: misses + situations.sum(it => @splits[it.index()].good.shots),
     misses,
-    misses_per_round: @per_round(F64(misses)),
+    misses_per_round: precise(@per_round(F64(misses))),
     focus: costly.max_by(it => @splits[it.index()].cost_of_misses()),
   }
 }
 
-// Anything less would be shown as 0.0.
-const least_saving: Strokes = 0.05
+// A saving that's shown as 0.0 is no reason to practice.
+pub fn is_worth_advising(saving: Precise) -> Bool { count_tenths(saving) > 0 }
 
 // None if no practice is known to save anything.
 pub fn Game.best_practice(self, mended: Percent) -> Area? {
+  // It's the part that saves the most, unless even that would be shown as 0.0.
+  claim if @opportunities(mended) returns ranked {
+    result == if count_tenths(ranked[0].saving) >= 1 { some(ranked[0].area) } else { none }
+  }
+
   best = try @opportunities(mended).first()
-  if best.saving >= least_saving { best.area } else { none }
+  if is_worth_advising(best.saving) { best.area } else { none }
 }
 
 pub const holes_for_confidence = 54

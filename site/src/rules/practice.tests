@@ -1,12 +1,17 @@
-import ./helpers { AnyHole, WildHole, diary_of, hole_of, is_near, place, round_of, rounds_of }
+import ./gains { Strokes, rounded }
+import ./helpers { AnyHole, WildHole, diary_of, hole_of, place, round_of, rounds_of }
 import ./shot { Shot }
 
 const green_hit = "140t 15g 2g in"
 const green_missed = "140t 15r 15g 2g in"
 const three_putts = "140t 15g 5g 2g in"
 
+fn hundredths(figure: Precise) -> Strokes { rounded(F64(figure)) }
+
 fn savings(game: Game, mended: Percent) -> List<(Area, Strokes)> {
-  game.opportunities(mended).filter(it => it.saving != 0.00).map(it => (it.area, it.saving))
+  game.opportunities(mended)
+    .filter(it => it.saving != 0.00)
+    .map(it => (it.area, hundredths(it.saving)))
 }
 
 test "a saving is the misses that are mended, times what each one costs" {
@@ -16,7 +21,7 @@ test "a saving is the misses that are mended, times what each one costs" {
   game = Game(List.filled(5000, round_of([green_hit, green_missed, green_missed, three_putts])))
   expect savings(game, 20) == [(Area.approach, 1.80), (Area.putting, 0.90)]
   expect savings(game, 50) == [(Area.approach, 4.50), (Area.putting, 2.25)]
-  expect game.saving(Area.all, 20) == 2.70
+  expect hundredths(game.saving(Area.all, 20)) == 2.70
   expect game.usual_round() == 67.50
 }
 
@@ -25,7 +30,7 @@ test "an opportunity counts its shots and misses, and names the costliest situat
   best = game.opportunities(20)[0]
   expect (best.area, best.shots, best.misses, best.focus)
     == (Area.approach, 4, 2, some(place("90t")))
-  expect is_near(best.misses_per_round, 9.0)
+  expect best.misses_per_round == 9.0
 }
 
 test "with no rounds, or no misses, there is no advice" {
@@ -58,7 +63,7 @@ test "an unfinished hole counts as what she usually needs from its tee, and not 
   // Her two scores set a scale of 5/6, which makes the guesses 4.417 and 3.125. The other hole has
   // two strokes, but needs (1 + 3.125 + 2 × 4.417) / 3, or 4.319. With the 2s, that's 49.92 on 18.
   rounds = [round_of(["30g+1 in", "30g+1 in"]), round_of([each("380t 140f x", "380t 140f")])]
-  expect Game(rounds).usual_round() == 49.92
+  expect hundredths(Game(rounds).usual_round()) == 49.92
 }
 
 test "no figure depends on an open hole's last penalty, or on picking up without one" (
@@ -99,7 +104,8 @@ test "the checks pass on freak diaries too, where the guesses' scale is zero or 
   aces = List.filled(3000, hole_of("140t in"))
   for holes in [aces, [hole_of(endless)], aces + [hole_of(endless)]] {
     game = Game(diary_of(holes))
-    expect game.usual_round().units == 1800 * holes.sum(hole => hole.strokes()) / holes.size
+    expect game.usual_round().units
+      == 18_000_000_000 * holes.sum(hole => hole.strokes()) / holes.size
     expect game.yardstick.from(place("2g")) >= 1.00
   }
 }

@@ -1,6 +1,6 @@
 // Whether a plan worked.
 import ./area { Area, area_of, is_miss }
-import ./gains { Strokes }
+import ./gains { Precise, Strokes }
 import ./plan { Plan, Sides }
 import ./practice { Game }
 import ./round { Round }
@@ -18,7 +18,7 @@ pub data Tally { rounds: Int, misses: Int, shots: Int }
 pub data Report {
   before: Tally,
   during: Tally,
-  hoped_for: Strokes?,
+  hoped_for: Precise?,
   gains: Gains?,
   verdict: Verdict,
 }

@@ -1,7 +1,7 @@
 // Tells which parts of her game are improving, by comparing her recent rounds with those before.
 // Both halves are measured by one yardstick, so a difference between them is a change in her play.
 import ./area { Area }
-import ./gains { Strokes, Yardstick, rounded, total }
+import ./gains { Precise, Strokes, Yardstick, precise, rounded, total }
 import ./practice { Game }
 import ./round { Round, latest }
 import ./step { count_played }
@@ -24,6 +24,7 @@ pub type Verdict = improving | slipping | steady | too_few
 pub data Trend {
   key area: Area,
   by_round: List<Strokes>,
+  precise_by_round: List<Precise>,  // The same figures, for reading out in tenths.
   earlier: Strokes,
   recent: Strokes,
   verdict: Verdict,
@@ -83,6 +84,7 @@ pub fn trend(rounds: [Round], middle: Int, area: Area, yardstick: Yardstick, err
   Trend {
     area,
     by_round: spells.map(spell => rounded(spell.per_round())),
+    precise_by_round: spells.map(spell => precise(spell.per_round())),
     earlier: rounded(earlier.per_round()),
     recent: rounded(recent.per_round()),
     verdict: judge(earlier, recent, errors: errors),

@@ -19,6 +19,7 @@ test "fewer three-putts are an improvement, counted over 18 holes" {
   expect trend_in(:putting, [9, 8, 7, 1, 0]) == Trend {
     area: :putting,
     by_round: [-18.00, -16.00, -14.00, -2.00, 0.00],
+    precise_by_round: [-18.0, -16.0, -14.0, -2.0, 0.0],
     earlier: -16.00,
     recent: -1.00,
     verdict: :improving,

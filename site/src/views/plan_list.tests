@@ -48,7 +48,7 @@ test "a plan with an empty side leaves out the figures that need it" {
     "Putting",
     "Too soon to say",
     "From Jun 9, 2026",
-    "You hoped to save 0.8 a round, by fixing 20% of your misses.",
+    "You hoped to save 0.7 a round, by fixing 20% of your misses.",
     "8 rounds",
     "Missed 64 of 320",
     "No rounds",

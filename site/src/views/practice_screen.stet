@@ -2,8 +2,8 @@
 import ../analysis
 import ../diary
 import ../rules/area { Area, describe_miss }
-import ../rules/gains { Strokes }
-import ../rules/practice { Opportunity }
+import ../rules/gains { Precise }
+import ../rules/practice { Opportunity, is_worth_advising }
 import ./chosen_rounds { RoundChooser }
 import ./method { Method }
 import ./verdict { Verdict }
@@ -73,11 +73,12 @@ view Totals() {
   </dl>
 }
 
-view Ranked(opportunity: Opportunity, largest: Strokes) {
+view Ranked(opportunity: Opportunity, largest: Precise) {
   area = opportunity.area
-  width = if largest > 0.00 { 100 * opportunity.saving.units / largest.units } else { 0 }
+  has_advice = is_worth_advising(largest)
+  width = if has_advice { 100 * opportunity.saving.units / largest.units } else { 0 }
 
-  <li class.best={largest > 0.00 and opportunity.saving == largest}>
+  <li class.best={has_advice and opportunity.saving == largest}>
     <div class="name">
       <h3>{area.label}</h3>
       if analysis.hunch == area { <span class="badge warning">"Your hunch"</span> }
@@ -99,7 +100,7 @@ view Evidence(opportunity: Opportunity) {
       "You haven't logged any of these yet."
     }
   } else {
-    "You've missed {opportunity.misses} of {opportunity.shots}, or {opportunity.misses_per_round.to_fixed(1)} a round."
+    "You've missed {opportunity.misses} of {opportunity.shots}, or {tenths(opportunity.misses_per_round)} a round."
     if opportunity.focus is some(situation) {
       " Costliest: "
       <a href="?screen=situations&from={situation.index()}">{situation.label()}</a>

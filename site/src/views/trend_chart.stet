@@ -29,7 +29,7 @@ pub view TrendChart(trend: Trend, rounds: List<Round>, limit: Int) {
   <svg
     viewBox="0 0 320 162"
     role="group"
-    aria-label="Strokes gained in each round: {trend.by_round.map(tenths).join(", ")}"
+    aria-label="Strokes gained in each round: {trend.precise_by_round.map(tenths).join(", ")}"
     data-verdict={trend.verdict.name}
   >
     <rect class="recent-half" x={divide} y="4" width={right - divide} height="136" rx="6"/>
