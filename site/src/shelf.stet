@@ -59,14 +59,12 @@ pub helper shelf<T: Json + Equal + Copy + Owned>(
   action catch_up() {
     restart if running
 
-    for key in @unsaved.keys() {
-      found = await read_saved<T>("{name}/{key}") catch e {
-        // A record that can't be read is no copy to show, so her own stays.
-        if e == :damaged { continue }
-        @is_read_refused = true
-        return
-      }
+    copies = await read_saved<T>(name, @unsaved.keys()) else {
+      @is_read_refused = true
+      return
+    }
 
+    for key, found in copies {
       before = copy @unsaved.get(key) else continue
       if @unsaved[key].catch_up(found) and (found else before.mine) is some(record) {
         on.drop(Dropped { record, is_deleted: found is none })
@@ -92,15 +90,19 @@ fn with_changes<T: Copy + Owned>(
   records
 }
 
-type ReadError = refused | damaged
-
-fn read_saved<T: Json + Owned>(file_key: Str) -> T? {
-  match await Storage.get_file(file_key) {
-    :missing => none
-    :failed(_) => fail ReadError.refused
-    :found(file) => {
-      bytes = await Files.read_bytes(file) else fail ReadError.refused
-      json.try_decode<T>(bytes.utf8_lossy()) else fail ReadError.damaged
+// What's saved under each of these keys, or none if the browser refuses to say. A damaged record is
+// left out, since it's no copy to show in place of hers.
+fn read_saved<T: Json + Copy + Owned>(name: Str, take keys: List<Text>) -> Map<Text, T?>? {
+  files = Map.of(try await Storage.files("{name}/"), entry => entry)
+  var copies = Map<Text, T?>()
+  for key in keys {
+    if files.get("{name}/{key}") is some(file) {
+      bytes = try await Files.read_bytes(file)
+      if json.try_decode<T>(bytes.utf8_lossy()) is some(record) { copies[key] = record }
+    } else {
+      copies[key] = none
     }
   }
+
+  copies
 }
