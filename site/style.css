@@ -27,6 +27,9 @@ main.flow > section { border-color: var(--border); }
 .gain { color: var(--gain); }
 .loss { color: var(--loss); }
 
+/* On a phone, the notice of a failed save would cover the toast that says what came of it. */
+.toasts.above-notice { translate: 0 -5rem; }
+
 /* Whatever stands for a surface takes its color from here. */
 [data-surface=tee] { --surface: #4f9a94; }
 [data-surface=fairway] { --surface: #7dbb6b; }

@@ -1,6 +1,7 @@
 // The page's frame. The screen is named in the query string, so that any host of plain files can
 // serve every address.
 import icons { Icon }
+import notices
 import router
 import widgets/toasts { ToastList }
 import widgets/tooltips { Tooltips }
@@ -68,7 +69,7 @@ view Page(screen: Screen = :practice, edit hole: Int = 1, edit from: Int? = none
       }
     </main>
   </div>
-  <ToastList/>
+  <ToastList class.above-notice={not notices.all.is_empty()}/>
   <Tooltips/>
   if @is_starting_round {
     <RoundDialog

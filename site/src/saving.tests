@@ -106,6 +106,16 @@ test "a round that another tab has deleted stays deleted, and the other changes 
   expect card(first, "Oak") == "1 4" and first.stored_file("rounds/heath") is none
 }
 
+test "on a phone, the notice of the failed save doesn't cover what she's told" {
+  first = fail_at_heath()
+  first.resize(390, 740)
+  log_hole(open_tab("/?screen=rounds&round=heath"), 2, four)
+  wait(1s)
+  (toast, notice) =
+    (first.bounding_box(css(".toast")), first.bounding_box(css("[role=alert]", showing: not_saved)))
+  expect toast.y >= 0.0 and toast.y + toast.height <= notice.y
+}
+
 test "a deletion that a tab never heard of is found before it tries its save again" {
   first = fail_at_heath()
   second = open_tab("/?screen=rounds&round=heath")
