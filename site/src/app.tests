@@ -1,4 +1,5 @@
 import test_tabs { css, open_tab }
+import ./helpers { log, marks, start_round }
 
 with test_tabs
 
@@ -8,6 +9,27 @@ test "the first screen sets the sample's advice against its golfer's hunch" {
   expect tab.has_text(css(".confidence"), "It holds up")
   tab.type("What do you blame?", "Approach")
   expect tab.texts(css("h1")) == ["You're right. Practice your approach shots."]
+}
+
+// This is the example in README.md.
+test "a new golfer types three holes, and gets her first advice" {
+  tab = open_tab("/")
+  start_round(tab, "Heath")
+  log(tab, "380t 140f 12g given")
+  tab.click("On to hole 2")
+  log(tab, "380t+1 140r 15r 12g 2g in")
+  tab.click("On to hole 3")
+  log(tab, "380t 140f 15r 5g 2g in")
+  expect marks(tab) == "4 6 5"
+
+  tab.click("Practice")
+  expect tab.texts(css("h1")) == ["Start here. Practice your driving."]
+  expect tab.texts(css(".stats dt"))[..2] == ["Your usual 18 holes", "With 20% fewer misses"]
+  expect tab.texts(css(".stats dd"))[..2] == ["90.0", "88.7"]
+  expect tab.texts(css(".ranking h3"))[..3] == ["Driving", "Approach", "Short game"]
+  expect tab.texts(css(".saving"))[..3] == ["0.9", "0.3", "0.1"]
+  expect tab.texts(css(".confidence"))
+    == ["This is only a first impression until you've logged 54 holes."]
 }
 
 test "every screen fits a phone" {

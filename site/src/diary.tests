@@ -117,6 +117,41 @@ test "a round is said to be missing only if it has gone, whichever season is sho
   expect (tab.texts(css("h1")) == ["That round isn't here"]) == (id == "gone")
 }
 
+test "Undo puts her round back in her diary, even while the sample is showing" {
+  played = [golf.round_of([]), golf.round_of([], day: 2)]
+  tab = open_diary(played, "/?screen=rounds&round=round-1")
+  tab.click("More for this round")
+  tab.click("Delete this round")
+  expect cells(tab, 2) == ["Mar 2, 2026"]
+  tab.click("Look at the sample season")
+  tab.click("Undo")
+  tab.click("Rounds")
+  expect cells(tab, 1).size == 14
+
+  tab.click("Back to my diary")
+  expect cells(tab, 2) == ["Mar 2, 2026", "Mar 1, 2026"]
+  wait(1s)
+  tab.reload()
+  expect cells(tab, 2) == ["Mar 2, 2026", "Mar 1, 2026"]
+}
+
+test "Undo puts the sample's round back in the sample, even while her diary is showing" {
+  tab = open_diary([golf.round_of([]), golf.round_of([], day: 2)], "/?screen=rounds")
+  tab.click("Look at the sample season")
+  tab.click("Rounds")
+  tab.click(css("tbody tr:first-child a"))
+  tab.click("More for this round")
+  tab.click("Delete this round")
+  expect cells(tab, 1).size == 13
+
+  tab.click("Back to my diary")
+  tab.click("Undo")
+  expect cells(tab, 2) == ["Mar 2, 2026", "Mar 1, 2026"]
+  tab.click("Look at the sample season")
+  tab.click("Rounds")
+  expect cells(tab, 1).size == 14
+}
+
 test "the sample has a plan that's improving" {
   tab = open_tab("/?screen=progress")
   expect tab.texts(css(".plan :is(h3, .badge)")) == ["Short game", "Improving"]

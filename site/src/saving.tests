@@ -149,6 +149,26 @@ test "a tab that failed to save a plan drops its changes once another has saved 
   expect first.texts(css(".dates")) == ["Jun 4, 2026 to Jun 7, 2026", "From Jun 2, 2026"]
 }
 
+test "a plan that another tab has deleted stays deleted, and her next plan is saved" {
+  first = open_plans([golf.short_round(1, 0)], [golf.plan_from(2)])
+  first.set_storage_full(true)
+  set_last_day(first, "2026-06-05")
+  wait(1s)
+  first.set_storage_full(false)
+  open_tab("/?screen=progress").click("Delete")
+  wait(1s)
+  expect first.count(css(".plan")) == 0
+  expect messages(first) == [
+    "Another tab deleted the putting plan from Jun 2, 2026, so your unsaved changes to it were dropped.",
+  ]
+
+  first.click("Practice")
+  helpers.start_plan(first, "2026-06-03", area: "Driving")
+  wait(1s)
+  first.reload()
+  expect first.texts(css(".plan h3")) == ["Driving"]
+}
+
 test "Undo brings a round back, unless she has restored it since" {
   tab = open_diary([heath([four, four]), oak()], "/?screen=rounds&round=heath")
   delete_round(tab)

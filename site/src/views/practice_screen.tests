@@ -168,3 +168,13 @@ test "a part whose saving shows as 0.0 is neither advised nor marked as the best
   expect tab.texts(css(".saving")) == List.filled(6, "0.0")
   expect tab.texts(css("h1")) == ["It's too soon to say."] and tab.count(css(".best")) == 0
 }
+
+test "two parts that save exactly the same are both marked, and the first is advised" {
+  // Each saves exactly 0.45.
+  lines = ["380t", "380t+1", "380f", "380f+1"].map(first => "{first} 140f 12g 2g in")
+  tab = open_diary([golf.round_of(lines.map(line => line[..]))])
+  expect tab.texts(css(".best h3")) == ["Driving", "Long game"]
+  expect tab.texts(css(".best .saving")) == ["0.5", "0.5"]
+  expect tab.texts(css("h1")) == ["Start here. Practice your driving."]
+  expect tab.texts(css(".stats dd"))[..2] == ["81.0", "80.1"]
+}

@@ -232,3 +232,35 @@ test "a chart is read out to the nearest tenth, while its dots keep their hundre
   expect tab.attribute(css("article:last-child svg[role=group]"), "aria-label")
     == "Strokes gained in each round: 3.2, 3.2, −1.9, −7.0"
 }
+
+test "over the same rounds of uneven lengths, a chart and a plan differ only in their verdicts" {
+  rounds = [(1, 18, 7), (2, 9, 4), (3, 18, 3), (4, 7, 1)].map(((day, holes, three_putts)) => {
+    poor = List.filled(three_putts, "140t 15g 5g 2g in"[..])
+    golf.june_round(poor + List.filled(holes - poor.size, "140t 15g 2g in"[..]), day)
+  })
+
+  tab = helpers.open_plans(rounds, [golf.plan_from(3)])
+  change = "+4.45 a round, from −2.47 to +1.98"
+  expect tab.texts(css(".trends .change"))[5] == change
+  expect tab.texts(css(".trends .badge"))[5] == "No clear change"
+  expect [0, 1, 2, 3].map(dot => tab.attribute(css("#dot-putting-{dot}"), "data-tip") else "") == [
+    "Heath, Jun 1, 2026: −2.14",
+    "Heath, Jun 2, 2026: −3.14",
+    "Heath, Jun 3, 2026: +1.86",
+    "Heath, Jun 4, 2026: +2.29",
+  ]
+  expect tab.attribute(css("article:last-child svg[role=group]"), "aria-label")
+    == "Strokes gained in each round: −2.1, −3.1, 1.9, 2.3"
+
+  expect plan_lines(tab) == [
+    "Putting",
+    "Improving",
+    "From Jun 3, 2026",
+    change,
+    "You hoped to save 1.2 a round, by fixing 20% of your misses.",
+    "2 rounds",
+    "Missed 22 of 65",
+    "2 rounds",
+    "Missed 8 of 54",
+  ]
+}

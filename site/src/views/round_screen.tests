@@ -213,6 +213,15 @@ test "Give the last putts leaves the hole that she's typing on, and keeps her ty
   expect marks(tab) == "4 3"
 }
 
+test "Give the last putts says what it finished, and both of its reasons for leaving a hole" {
+  round = golf.round_of(["140t 15g", "140t 15g", "140t 15g x", "140t 30r 4g"])
+  tab = open_diary([round], "/?screen=rounds&round=round-1&hole=2")
+  tab.type("Distance to the hole", "4")
+  expect give_putts(tab)
+    == "Finished holes 1 and 4 with given putts. Hole 2 is still open, since you haven't entered what you typed there. A hole that you picked up on has to be reopened first."
+  expect marks(tab) == "3 … ✕ 4" and tab.value("Distance to the hole") == "4"
+}
+
 test "spaces alone don't keep a hole from its given putt" {
   tab = open_diary([golf.round_of(["140t 15g", "140t 15g"])], "/?screen=rounds&round=round-1")
   tab.type("Distance to the hole", "   ")
