@@ -4,6 +4,7 @@ import locale
 import storage
 import time { Date }
 import widgets/toasts
+import ./collection { collection }
 import ./rules/area { Area }
 import ./rules/backup { Backup }
 import ./rules/course { copy_pars }
@@ -21,39 +22,41 @@ live round_records = storage.records<Round>("rounds")
 live plan_records = storage.records<Plan>("plans")
 
 // Every change goes through these, so that an older copy is never saved over a newer one.
-live saved =
+live saved_rounds =
   shelf(@round_records, "rounds", on.drop: tell_dropped(name_round(value.record), value.is_deleted))
 
 live saved_plans =
   shelf(@plan_records, "plans", on.drop: tell_dropped(name_plan(value.record), value.is_deleted))
 
-// The sample can be changed like any diary, but is never saved.
-var samples = Map.of(sample.sample_season(), round => (round.id, round))
-var sample_plans = Map.of([sample.sample_plan], plan => (plan.id, plan))
+live sample_rounds = Map.of(sample.sample_season(), round => (round.id, round))
+live sample_plans = Map.of([sample.sample_plan], plan => (plan.id, plan))
 var is_sample_chosen = false
 
-pub live is_loading = @saved.is_loading or @saved_plans.is_loading
+pub live is_loading = @saved_rounds.is_loading or @saved_plans.is_loading
 
 // The browser refused the latest read, so some of her rounds or plans may be missing or out of
 // date.
-pub live is_unavailable = @saved.is_unavailable or @saved_plans.is_unavailable
+pub live is_unavailable = @saved_rounds.is_unavailable or @saved_plans.is_unavailable
 
-pub live unreadable_count = @saved.unreadable_count
+pub live unreadable_count = @saved_rounds.unreadable_count
 pub live unreadable_plan_count = @saved_plans.unreadable_count
-pub live own_rounds = in_order(@saved.all.values())
+pub live own_rounds = in_order(@saved_rounds.all.values())
 pub live own_plans = latest_first(@saved_plans.all.values())
 pub live has_own_data = not (@own_rounds.is_empty() and @own_plans.is_empty())
-pub live is_empty = not @is_unavailable and @saved.all.is_empty()
+pub live is_empty = not @is_unavailable and @saved_rounds.all.is_empty()
 pub live is_sample = @is_sample_chosen or @is_empty
 
 // No screen is drawn from a diary that may be out of date, or a change there could be saved over
 // something newer.
 pub live can_be_shown = not @is_loading and (@is_sample or not @is_unavailable)
 
-// The rounds that the page is showing, oldest first.
-pub live rounds = if @is_sample { in_order(@samples.values()) } else { @own_rounds }
+live shown_rounds = collection(@saved_rounds, @sample_rounds, @is_sample, () => @is_unavailable)
+live shown_plans = collection(@saved_plans, @sample_plans, @is_sample, () => @is_unavailable)
 
-pub live plans = if @is_sample { latest_first(@sample_plans.values()) } else { @own_plans }
+// The rounds that the page is showing, oldest first.
+pub live rounds = if @is_sample { in_order(@shown_rounds.samples.values()) } else { @own_rounds }
+
+pub live plans = if @is_sample { latest_first(@shown_plans.samples.values()) } else { @own_plans }
 
 pub fn show_sample(is_shown: Bool) { @is_sample_chosen = is_shown }
 
@@ -64,36 +67,25 @@ pub fn start_round(course: Str, date: Date, length: Length) -> Text {
   id = new_id()
   var round = blank_round(id, course, date, length)
   copy_pars(edit round, @own_rounds)
-  @saved.set(id, round)
+  @saved_rounds.set(id, round)
   @is_sample_chosen = false
   id
 }
 
-pub fn find(id: Str) -> Round? {
-  if @is_sample { @samples.get(id) } else { @saved.all.get(id) }
-}
+pub fn find(id: Str) -> Round? { @shown_rounds.get(id) }
 
 // Whether her diary or the sample has this round, whichever of them is showing.
-pub fn exists(id: Str) -> Bool { @saved.all.has(id) or @samples.has(id) }
-
-// Does nothing if the round has gone, as it may have in another tab.
-pub fn change_round<E>(id: Str, change: fn(edit Round) fails E) fails E {
-  if not @is_sample {
-    @saved.change(id, change)
-  } else if edit @samples.get(id) is some(round) {
-    change(edit round)
-  }
-}
+pub fn exists(id: Str) -> Bool { @shown_rounds.exists(id) }
 
 // Where a hole is in the diary.
 pub data HoleId { round: Text, position: Size }
 
 pub fn change_hole(id: HoleId, change: Change) {
-  change_round(id.round, round => _ = round.holes[id.position].play.apply(change))
+  @shown_rounds.change(id.round, round => _ = round.holes[id.position].play.apply(change))
 }
 
 pub fn log_line(id: HoleId, line: Str, first_surface: Surface, button: Closing) {
-  change_round(
+  @shown_rounds.change(
     id.round,
     round => shorthand.log_line(edit round.holes[id.position].play, line, first_surface, button),
   )
@@ -102,18 +94,18 @@ pub fn log_line(id: HoleId, line: Str, first_surface: Surface, button: Closing) 
 // Returns the positions of the holes that it finished.
 pub fn give_last_putts(id: Str, typing_on: Size?) -> List<Size> {
   var finished = List<Size>()
-  change_round(id, round => finished = round.give_last_putts(typing_on))
+  @shown_rounds.change(id, round => finished = round.give_last_putts(typing_on))
   finished
 }
 
 pub fn choose_par(id: HoleId, par: Par?) {
-  change_round(id.round, round => round.holes[id.position].chosen_par = par)
+  @shown_rounds.change(id.round, round => round.holes[id.position].chosen_par = par)
 }
 
 // Returns false, and changes nothing, if the round has more holes logged than `length` allows.
 pub fn set_details(id: Str, course: Str, date: Date, length: Length) -> Bool {
   var fits = true
-  change_round(id, round => {
+  @shown_rounds.change(id, round => {
     fits = round.resize(length)
     if fits { (round.course, round.date) = (course, date) }
   })
@@ -121,50 +113,25 @@ pub fn set_details(id: Str, course: Str, date: Date, length: Length) -> Bool {
   fits
 }
 
-pub action delete_round(round: Round) {
-  overlap if running
-
-  was_sample = copy @is_sample
-  if was_sample { _ = @samples.swap_remove(round.id) } else { @saved.set(round.id, none) }
-  if await toasts.show_with_button("Deleted the round at {round.course}.", "Undo") {
-    if was_sample {
-      @samples[round.id] = round
-    } else if may_bring_back(name_round(round), @saved.all.has(round.id)) {
-      @saved.set(round.id, round)
-    }
-  }
+pub fn delete_round(round: Round) {
+  @shown_rounds.delete(round.id, round, "round at {round.course}", name_round(round))
 }
 
 // A plan belongs to the season that's showing.
 pub fn start_plan(area: Area, mended: Percent, start: Date) {
   plan = Plan { id: new_id(), area, mended, start }
-  if @is_sample { @sample_plans[plan.id] = plan } else { @saved_plans.set(plan.id, plan) }
+  @shown_plans.set(plan.id, plan)
 }
 
 // Returns false, and changes nothing, if the day is before the plan's start.
 pub fn set_last_day(id: Str, day: Date?) -> Bool {
   var is_allowed = true
-  if not @is_sample {
-    @saved_plans.change(id, plan => is_allowed = plan.set_last_day(day))
-  } else if edit @sample_plans.get(id) is some(plan) {
-    is_allowed = plan.set_last_day(day)
-  }
-
+  @shown_plans.change(id, plan => is_allowed = plan.set_last_day(day))
   is_allowed
 }
 
-pub action delete_plan(plan: Plan) {
-  overlap if running
-
-  was_sample = copy @is_sample
-  if was_sample { _ = @sample_plans.swap_remove(plan.id) } else { @saved_plans.set(plan.id, none) }
-  if await toasts.show_with_button("Deleted the {plan.area.label.lower_ascii()} plan.", "Undo") {
-    if was_sample {
-      @sample_plans[plan.id] = plan
-    } else if may_bring_back(name_plan(plan), @saved_plans.all.has(plan.id)) {
-      @saved_plans.set(plan.id, plan)
-    }
-  }
+pub fn delete_plan(plan: Plan) {
+  @shown_plans.delete(plan.id, plan, "{plan.area.label.lower_ascii()} plan", name_plan(plan))
 }
 
 // Returns what was added, or none if there's no telling what's missing.
@@ -172,21 +139,10 @@ pub fn restore(backed_up: Backup) -> Backup? {
   if @is_unavailable { return none }
 
   missing = backed_up.missing_from(@own_rounds, @own_plans)
-  for round in missing.golf_rounds { @saved.set(round.id, round) }
+  for round in missing.golf_rounds { @saved_rounds.set(round.id, round) }
   for plan in missing.practice_plans { @saved_plans.set(plan.id, plan) }
   @is_sample_chosen = false
   missing
-}
-
-// Undo only adds what the diary is known to lack. Otherwise this tells her why it didn't.
-fn may_bring_back(name: Str, is_in_diary: Bool) -> Bool {
-  if @is_unavailable {
-    toasts.show("Your diary can't be read, so the {name} wasn't brought back.", kind: :error)
-  } else if is_in_diary {
-    toasts.show("The {name} is already in your diary.")
-  }
-
-  not (@is_unavailable or is_in_diary)
 }
 
 // She's in the other tab when this happens, so the message stays until she dismisses it.

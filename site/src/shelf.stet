@@ -43,13 +43,6 @@ pub helper shelf<T: Json + Equal + Copy + Owned>(
     catch_up()
   }
 
-  // Does nothing if there's no such record, or if the change fails.
-  pub fn change<E>(key: Str, make_change: fn(edit T) fails E) fails E {
-    var record = @all.get(key) else return
-    make_change(edit record)
-    set(key, record)
-  }
-
   fn send(key: Str) {
     mine = copy @unsaved[key].mine
     @unsaved[key].sent.push(mine)
@@ -83,11 +76,13 @@ fn with_changes<T: Copy + Owned>(
   take records: Map<Text, T>,
   unsaved: Map<Text, Unsaved<T>>,
 ) -> Map<Text, T> {
-  for key, change in unsaved {
-    if change.mine is some(record) { records[key] = record } else { _ = records.swap_remove(key) }
-  }
-
+  for key, change in unsaved { put(edit records, key, change.mine) }
   records
+}
+
+// None deletes the record.
+pub fn put<T: Copy + Owned>(edit records: Map<Text, T>, key: Str, take record: T?) {
+  if record is some(kept) { records[key] = kept } else { _ = records.swap_remove(key) }
 }
 
 // What's saved under each of these keys, or none if the browser refuses to say. A damaged record is
