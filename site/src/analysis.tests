@@ -1,6 +1,6 @@
 // Every screen has to agree with the scores that she can check for herself.
 import test_tabs { BrowserTab, css, wait }
-import ./helpers { log, marks, open_diary, usual_18 }
+import ./helpers { log, marks, open_diary, open_round, usual_18 }
 import ./rules/gains { Strokes, total }
 import ./rules/helpers as golf
 
@@ -150,7 +150,7 @@ test "reopening a hole leaves out its lost drive again, since she may yet log wh
 test "a last shot with two penalties loses three strokes, and is a miss" {
   // With no hole finished, the guesses are 5.10 and 3.70. From the rough r = (3 + r + 7.4) / 3, or
   // 5.20, and from the tee it's (1 + 5.2 + 10.2) / 3.
-  tab = open_diary([golf.round_of(["380t 140r+2 x"])], "/?screen=rounds&round=round-1")
+  tab = open_round(["380t 140r+2 x"])
   expect tab.texts(css(".shots .gained")) == ["−0.73", "−3.00"]
   tab.click("Situations")
   expect tab.texts(css(".map [aria-label='Tee, 331–390 yd']")) == ["5.47"]

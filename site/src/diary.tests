@@ -1,7 +1,7 @@
 // Her own rounds are kept, and the sample never gets in among them.
 import json
 import test_tabs { BrowserTab, css, open_tab, wait }
-import ./helpers { cells, log, marks, open_diary, open_plans }
+import ./helpers { cells, log, marks, open_diary, open_plans, open_round }
 import ./rules/helpers as golf
 
 with test_tabs
@@ -76,7 +76,7 @@ test "two tabs log different rounds at the same time, and both are kept" {
 }
 
 test "a hole that she picked up on in one tab can't be finished from another" {
-  first = open_diary([golf.round_of(["140t"])], "/?screen=rounds&round=round-1")
+  first = open_round(["140t"])
   second = open_tab("/?screen=rounds&round=round-1")
   second.type("Distance to the hole", "9g in")
   first.click("I picked up")
@@ -93,7 +93,7 @@ test "the sample's courses aren't offered as hers" {
 }
 
 test "going Back from the sample to her own round doesn't say that it may have been deleted" {
-  tab = open_diary([golf.round_of(["140t in"])], "/?screen=rounds&round=round-1")
+  tab = open_round(["140t in"])
   tab.click("Rounds")
   tab.click("Look at the sample season")
   tab.back()

@@ -1,5 +1,6 @@
 import json
 import test_tabs { BrowserTab, css, open_tab, wait }
+import ./rules/helpers as golf
 import ./rules/plan { Plan }
 import ./rules/round { Round }
 
@@ -12,6 +13,11 @@ pub fn open_diary(rounds: [Round], address: Str = "/") -> BrowserTab {
 
   tab.visit(address)
   tab
+}
+
+// Opens a hole of her only round, whose first holes are these, in shorthand.
+pub fn open_round(lines: [Str], hole: Int = 1) -> BrowserTab {
+  open_diary([golf.round_of(lines)], "/?screen=rounds&round=round-1&hole={hole}")
 }
 
 // Opens Progress in a browser that has these rounds and plans saved.

@@ -1,12 +1,7 @@
-import test_tabs { BrowserTab, css }
-import ../helpers { open_diary }
-import ../rules/helpers as golf
+import test_tabs { css }
+import ../helpers { open_round }
 
 with test_tabs
-
-fn open_round(lines: [Str]) -> BrowserTab {
-  open_diary([golf.round_of(lines)], "/?screen=rounds&round=round-1")
-}
 
 test "a hole's total is colored as a gain or a loss, and names only the penalties that it had" {
   tab = open_round(["140t 2g in", "140t+2 2g in"])

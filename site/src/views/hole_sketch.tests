@@ -1,5 +1,5 @@
 import test_tabs { css }
-import ../helpers { open_diary }
+import ../helpers { open_round }
 import ../rules/helpers as golf
 
 test "every shot is inside the sketch, and only putts are on its green" (shots: List<Shot>) {
@@ -17,7 +17,7 @@ test "a longer shot is drawn further from the cup" {
 
 test "only a finished hole's line reaches the cup" with test_tabs {
   unfinished = each("140t 2g x", "140t 2g+1 x", "140t 2g+1")
-  tab = open_diary([golf.round_of(["140t+1 2g in", unfinished])], "/?screen=rounds&round=round-1")
+  tab = open_round(["140t+1 2g in", unfinished])
   expect tab.texts(css(".sketch .ball")) == ["1", "2"] and tab.texts(css(".penalized")) == ["1"]
   expect tab.count(css(".flight.gain[d$='150.0 100.0']")) == 1 and tab.count(css(".flight")) == 2
   tab.click("Hole 2")
@@ -26,13 +26,13 @@ test "only a finished hole's line reaches the cup" with test_tabs {
 
 test "only the shots that lost strokes are dashed" with test_tabs {
   // These shots gain −0.21, +0.13 and +0.08, as round_screen.tests works out.
-  tab = open_diary([golf.round_of(["140t 15s+1 2g in"])], "/?screen=rounds&round=round-1")
+  tab = open_round(["140t 15s+1 2g in"])
   expect tab.count(css(".flight.loss")) == 1 and tab.count(css(".flight.gain")) == 2
   expect tab.count(css(".flight.gain[d$='150.0 100.0']")) == 1
 }
 
 test "each shot is drawn on its own surface" with test_tabs {
-  tab = open_diary([golf.round_of(["380t 150w 20s 3g"])], "/?screen=rounds&round=round-1")
+  tab = open_round(["380t 150w 20s 3g"])
   for position, surface in ["tee", "trees", "sand", "green"] {
     expect tab.attribute(css(".sketch [data-surface={surface}]"), "transform")
       == tab.attribute(css(".sketch .ball", text: "{position + 1}"), "transform")

@@ -1,6 +1,5 @@
 import test_tabs { BrowserTab, css, open_tab, wait }
-import ../helpers { cells, log, marks, open_diary, start_round }
-import ../rules/helpers as golf
+import ../helpers { cells, log, marks, open_round, start_round }
 
 with test_tabs
 
@@ -10,7 +9,7 @@ fn choose(tab: BrowserTab, item: Str) {
 }
 
 test "a round's course, date and length can be changed, and its shots stay" {
-  tab = open_diary([golf.round_of(["140t 2g in"])], "/?screen=rounds&round=round-1")
+  tab = open_round(["140t 2g in"])
   choose(tab, "Change its details")
   expect tab.value("Course") == "Heath"
     and tab.value("Date") == "2026-03-01"
@@ -24,7 +23,7 @@ test "a round's course, date and length can be changed, and its shots stay" {
 }
 
 test "a round isn't cut to nine holes if that would lose one" {
-  tab = open_diary([golf.round_of(List.filled(10, "140t in"[..]))], "/?screen=rounds&round=round-1")
+  tab = open_round(List.filled(10, "140t in"[..]))
   choose(tab, "Change its details")
   tab.type("Course", "Moor")
   tab.type("Holes", "9")
@@ -35,7 +34,7 @@ test "a round isn't cut to nine holes if that would lose one" {
 }
 
 test "a deleted round comes back with Undo, even if it was her only one" {
-  tab = open_diary([golf.round_of(["140t 2g in"])], "/?screen=rounds&round=round-1")
+  tab = open_round(["140t 2g in"])
   choose(tab, "Delete this round")
   expect tab.is_visible("This is a sample season.")
   tab.click("Undo")
@@ -53,7 +52,7 @@ test "deleting one of the sample's rounds, and undoing that, saves nothing" {
 }
 
 test "saving a round's details closes the dialog, and leaves eighteen holes as eighteen" {
-  tab = open_diary([golf.round_of(List.filled(10, "x"[..]))], "/?screen=rounds&round=round-1")
+  tab = open_round(List.filled(10, "x"[..]))
   choose(tab, "Change its details")
   expect tab.texts(css("dialog h2")) == ["Round details"]
     and tab.count(css("dialog [role=alert]")) == 0
@@ -72,7 +71,7 @@ test "a round is cut to nine holes when the rest are blank" {
 }
 
 test "canceling either dialog closes it, and changes nothing" {
-  tab = open_diary([golf.round_of([])], "/?screen=rounds&round=round-1")
+  tab = open_round([])
   choose(tab, "Change its details")
   tab.type("Course", "Moor")
   tab.click("Cancel")
@@ -88,7 +87,7 @@ test "canceling either dialog closes it, and changes nothing" {
 }
 
 test "going Back with a round's details open doesn't give them to the round before" {
-  tab = open_diary([golf.round_of(["140t 2g in"])], "/?screen=rounds&round=round-1")
+  tab = open_round(["140t 2g in"])
   start_round(tab, "Moor")
   choose(tab, "Change its details")
   tab.back()

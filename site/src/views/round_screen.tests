@@ -1,6 +1,6 @@
 import random
 import test_tabs { BrowserTab, css, open_tab, wait }
-import ../helpers { log, marks, open_diary, restore_from, shots, start_round, usual_18 }
+import ../helpers { log, marks, open_diary, open_round, restore_from, shots, start_round, usual_18 }
 import ../rules/helpers as golf
 
 with test_tabs
@@ -32,8 +32,7 @@ test "a hole is logged shot by shot, and its figures add up" {
 }
 
 test "a hole is set against what she usually takes on holes like it" {
-  round = golf.round_of(["140t 2g in", "140t 2g in", "140t+1 15s 2g 2g in"])
-  tab = open_diary([round], "/?screen=rounds&round=round-1")
+  tab = open_round(["140t 2g in", "140t 2g in", "140t+1 15s 2g 2g in"])
   expect tab.texts(css(".ledger dd")) == ["3.00", "2", "+1.00"]
   expect tab.texts(css(".round-gain")) == ["0.00"]
   tab.click("Hole 3")
@@ -59,7 +58,7 @@ test "a whole round can be typed without the mouse, and outlasts a reload" {
 }
 
 test "a hole that she picks up on has no score, until she reopens it and finishes" {
-  tab = open_diary([golf.round_of(["150t 8g in"])], "/?screen=rounds&round=round-1&hole=2")
+  tab = open_round(["150t 8g in"], hole: 2)
   log(tab, "380t 200w")
   tab.click("I picked up")
   expect marks(tab) == "2 ✕" and tab.count(css(".ledger")) == 0
@@ -99,14 +98,14 @@ test "what's typed for one hole doesn't follow her to another" {
 }
 
 test "an address that's out of date still shows something useful" {
-  tab = open_diary([golf.round_of([])], "/?screen=rounds&round=round-1&hole=40")
+  tab = open_round([], hole: 40)
   expect tab.texts(css("article h2")) == ["Hole 9"]
   tab.visit("/?screen=rounds&round=gone")
   expect tab.is_visible("That round isn't here")
 }
 
 test "two tabs take turns on one hole without losing a shot" {
-  first = open_diary([golf.round_of([])], "/?screen=rounds&round=round-1")
+  first = open_round([])
   second = open_tab("/?screen=rounds&round=round-1")
   second.type("Distance to the hole", "12g")
   log(first, "140t")
@@ -117,7 +116,7 @@ test "two tabs take turns on one hole without losing a shot" {
 }
 
 test "at a course that she has played, the pars and the holes' lengths are offered again" {
-  tab = open_diary([golf.round_of(["420t 9g in"])], "/?screen=rounds&round=round-1")
+  tab = open_round(["420t 9g in"])
   tab.type("Par", "Par 5")
   start_round(tab, "heath")
   expect tab.value("Par") == "5"
@@ -140,7 +139,7 @@ test "picking up never finishes a hole, whatever is left in the field" {
 
 test "the card rings a birdie, and boxes a bogey once and anything worse twice" {
   lines = ["140t 2g in", "140t 9g 2g in", "140t+1 9g 2g in", "140t+2 9g 2g in", "140t x"]
-  tab = open_diary([golf.round_of(lines)], "/?screen=rounds&round=round-1")
+  tab = open_round(lines)
   shapes = [1, 2, 3, 4, 5].map(
     hole => tab.attribute(css("[aria-label='Hole {hole}'] .mark"), "data-shape") else ""
   )
@@ -159,7 +158,7 @@ const none_to_give = "There were no open holes with a last shot on the green."
 
 test "Give the last putts finishes her round, and choosing it again changes nothing" {
   lines = List.filled(6, "140t 15g 2g in"[..]) + ["140t 15g", "140t 15g", "140t 15g 5g"]
-  tab = open_diary([golf.round_of(lines)], "/?screen=rounds&round=round-1&hole=9")
+  tab = open_round(lines, hole: 9)
   for message in ["Finished holes 7, 8 and 9 with given putts.", none_to_give] {
     expect give_putts(tab) == message
     expect marks(tab) == "3 3 3 3 3 3 3 3 4" and tab.texts(css(".round-score")) == ["28 +1"]
@@ -191,8 +190,7 @@ test "Give the last putts leaves other holes and rounds alone, through a reload 
 }
 
 test "Give the last putts leaves a hole that she picked up on, until she reopens it" {
-  round = golf.round_of(["140t 15g x", "140t 15g", "140t 30r x"])
-  tab = open_diary([round], "/?screen=rounds&round=round-1")
+  tab = open_round(["140t 15g x", "140t 15g", "140t 30r x"])
   note = "A hole that you picked up on has to be reopened first."
   expect give_putts(tab) == "Finished hole 2 with a given putt. {note}"
   expect give_putts(tab) == "{none_to_give} {note}"
@@ -204,7 +202,7 @@ test "Give the last putts leaves a hole that she picked up on, until she reopens
 const left_open = "Hole 1 is still open, since you haven't entered what you typed there."
 
 test "Give the last putts leaves the hole that she's typing on, and keeps her typing" {
-  tab = open_diary([golf.round_of(["140t 15g", "140t 15g"])], "/?screen=rounds&round=round-1")
+  tab = open_round(["140t 15g", "140t 15g"])
   tab.type("Distance to the hole", "8g 4g in")
   expect give_putts(tab) == "Finished hole 2 with a given putt. {left_open}"
   expect marks(tab) == "… 3" and tab.value("Distance to the hole") == "8g 4g in"
@@ -214,8 +212,7 @@ test "Give the last putts leaves the hole that she's typing on, and keeps her ty
 }
 
 test "Give the last putts says what it finished, and both of its reasons for leaving a hole" {
-  round = golf.round_of(["140t 15g", "140t 15g", "140t 15g x", "140t 30r 4g"])
-  tab = open_diary([round], "/?screen=rounds&round=round-1&hole=2")
+  tab = open_round(["140t 15g", "140t 15g", "140t 15g x", "140t 30r 4g"], hole: 2)
   tab.type("Distance to the hole", "4")
   expect give_putts(tab)
     == "Finished holes 1 and 4 with given putts. Hole 2 is still open, since you haven't entered what you typed there. A hole that you picked up on has to be reopened first."
@@ -223,7 +220,7 @@ test "Give the last putts says what it finished, and both of its reasons for lea
 }
 
 test "spaces alone don't keep a hole from its given putt" {
-  tab = open_diary([golf.round_of(["140t 15g", "140t 15g"])], "/?screen=rounds&round=round-1")
+  tab = open_round(["140t 15g", "140t 15g"])
   tab.type("Distance to the hole", "   ")
   expect give_putts(tab) == "Finished holes 1 and 2 with given putts." and marks(tab) == "3 3"
 }
@@ -254,8 +251,7 @@ fn step_aside(tab: BrowserTab, aside: Aside) {
 test "whatever else she does on the round, the hole that she's typing on waits for her" {
   set_time_limit(120s)
   (logged, typed) = each(("140t 15g", "8"), ("140t 15g", " oops"), ("140t 30r", "5g x"))
-  round = golf.round_of(["140t 15g", logged])
-  tab = open_diary([round], "/?screen=rounds&round=round-1&hole=2")
+  tab = open_round(["140t 15g", logged], hole: 2)
   tab.type("Distance to the hole", typed)
   for aside in Aside.all {
     step_aside(tab, aside)
@@ -265,8 +261,7 @@ test "whatever else she does on the round, the hole that she's typing on waits f
 
 test "a hole is held open only while her typing is in its field, and named only if that mattered" {
   set_time_limit(120s)
-  round = golf.round_of(["140t 15g", "140t 30r"])
-  tab = open_diary([round], "/?screen=rounds&round=round-1")
+  tab = open_round(["140t 15g", "140t 30r"])
   tab.type("Distance to the hole", "8g")
   match each(0..4) {
     0 => tab.type("Distance to the hole", "")
@@ -285,7 +280,7 @@ test "a hole is held open only while her typing is in its field, and named only 
 }
 
 test "two tabs that both give the last putts add only one to a hole" {
-  first = open_diary([golf.round_of(["140t 15g"])], "/?screen=rounds&round=round-1")
+  first = open_round(["140t 15g"])
   second = open_tab("/?screen=rounds&round=round-1")
   for tab in [first, second] { tab.click("More for this round") }
   for tab in [first, second] { tab.click("Give the last putts") }
@@ -295,10 +290,7 @@ test "two tabs that both give the last putts add only one to a hole" {
 
 test "on a phone, the message for a whole round of given putts is in full view" {
   set_time_limit(120s)
-  tab = open_diary(
-    [golf.round_of(List.filled(18, "140t 15g"[..]))],
-    "/?screen=rounds&round=round-1",
-  )
+  tab = open_round(List.filled(18, "140t 15g"[..]))
   tab.resize(390, 740)
   expect give_putts(tab)
     == "Finished holes 1, 2, 3, 4, 5, 6, 7, 8, 9, 10, 11, 12, 13, 14, 15, 16, 17 and 18 with given putts."
@@ -394,7 +386,7 @@ fn begin(tab: BrowserTab, work: Unfinished) {
 
 test "whatever she leaves unfinished on one round, the next looks as if it were freshly opened" {
   set_time_limit(120s)
-  tab = open_diary([golf.round_of(["140t"])], "/?screen=rounds&round=round-1")
+  tab = open_round(["140t"])
   start_round(tab, "Moor")
   log(tab, "140t")
   is_forward = each(false, true)

@@ -1,14 +1,13 @@
 import random
 import test_tabs { BrowserTab, css }
-import ../helpers { cells, open_diary }
+import ../helpers { cells, open_diary, open_round }
 import ../rules/gains { Strokes }
 import ../rules/helpers as golf
 
 with test_tabs
 
 test "each hole's button says its number, its par and how it ended" {
-  round = golf.round_of(["380t+1 9g in", "140t 9g x", "480t"])
-  tab = open_diary([round], "/?screen=rounds&round=round-1&hole=2")
+  tab = open_round(["380t+1 9g in", "140t 9g x", "480t"], hole: 2)
   expect tab.texts(css(".hole-number")).join(" ") == "1 2 3 4 5 6 7 8 9"
   expect tab.texts(css(".scorecard small"))[..3] == ["Par 4", "Par 3", "Par 5"]
   expect [1, 2, 3].map(hole => tab.attribute("Hole {hole}", "aria-description") else "").join(", ")

@@ -1,5 +1,5 @@
 import test_tabs { BrowserTab, css, open_tab }
-import ../helpers { log, marks, open_diary, shots, start_round, usual_18 }
+import ../helpers { log, marks, open_diary, open_round, shots, start_round, usual_18 }
 import ../rules/helpers as golf
 
 with test_tabs
@@ -7,14 +7,10 @@ with test_tabs
 const out_of_order =
   "“in” or “given” has to follow a shot, and nothing can follow “in”, “given” or “x”."
 
-fn open_blank_hole() -> BrowserTab {
-  open_diary([golf.round_of([])], "/?screen=rounds&round=round-1")
-}
-
 fn prompt(tab: BrowserTab) -> Text { tab.texts(css(".shot-form h3, .entry span")).join(" ") }
 
 test "the form counts her shots, and asks for feet only on the green" {
-  tab = open_blank_hole()
+  tab = open_round([])
   expect prompt(tab) == "Where did shot 1 start? yd"
   log(tab, "140")
   expect prompt(tab) == "Where did shot 2 start? ft"
@@ -27,7 +23,7 @@ test "the form counts her shots, and asks for feet only on the green" {
 }
 
 test "a mistake is explained until she types again" {
-  tab = open_blank_hole()
+  tab = open_round([])
   (line, message) =
     each(("1000", "A distance has to be from 1 to 999."), ("140 x 9g", out_of_order))
   log(tab, line)
@@ -37,7 +33,7 @@ test "a mistake is explained until she types again" {
 }
 
 test "a comma between digits is refused, and her line stays to be corrected" {
-  tab = open_blank_hole()
+  tab = open_round([])
   line = each("140t 15g 2,5g in", "380,140")
   log(tab, line)
   expect marks(tab) == "" and tab.count(css(".shots li")) == 0
@@ -47,7 +43,7 @@ test "a comma between digits is refused, and her line stays to be corrected" {
 }
 
 test "a comma between digits is refused when a button ends the hole too" {
-  tab = open_blank_hole()
+  tab = open_round([])
   log(tab, "140t")
   tab.type("Distance to the hole", "2,5")
   tab.click(each("It went in", "Next putt given", "I picked up"))
@@ -57,13 +53,13 @@ test "a comma between digits is refused when a button ends the hole too" {
 }
 
 test "any other comma separates shots" {
-  tab = open_blank_hole()
+  tab = open_round([])
   log(tab, "380t,140f, 12g in")
   expect marks(tab) == "3" and tab.count(css(".shots li")) == 3
 }
 
 test "she can pick up before any shot, or with one still in the field" {
-  tab = open_blank_hole()
+  tab = open_round([])
   tab.click("I picked up")
   tab.click("Hole 2")
   tab.type("Distance to the hole", "140+1")
@@ -83,7 +79,7 @@ test "a line that ends in given adds a putt from 2 feet, and finishes the hole" 
 }
 
 test "a line with given out of its place says why, and logs nothing" {
-  tab = open_blank_hole()
+  tab = open_round([])
   for line in ["given", "140t given 2g", "140t given in", "140t given given", "140t 15g in given"] {
     log(tab, line)
     expect tab.texts(css("form [role=alert]")) == [out_of_order]
@@ -92,7 +88,7 @@ test "a line with given out of its place says why, and logs nothing" {
 }
 
 test "Next putt given finishes the hole, after any shot that's still in the field" {
-  tab = open_blank_hole()
+  tab = open_round([])
   log(tab, "140t 20r")
   tab.click("Next putt given")
   expect shots(tab) == "tee 140+0, rough 20+0, green 2+0" and marks(tab) == "3"
@@ -106,7 +102,7 @@ test "Next putt given finishes the hole, after any shot that's still in the fiel
 }
 
 test "Next putt given needs a shot, and can't follow a line that has ended the hole" {
-  tab = open_blank_hole()
+  tab = open_round([])
   expect tab.is_disabled("Next putt given")
   for line in ["140t 15g in", "140t 15g x", "140t given", ","] {
     tab.type("Distance to the hole", line)
@@ -117,14 +113,14 @@ test "Next putt given needs a shot, and can't follow a line that has ended the h
 }
 
 test "a double click on Next putt given adds one putt" {
-  tab = open_blank_hole()
+  tab = open_round([])
   log(tab, "140t")
   tab.double_click("Next putt given")
   expect marks(tab) == "2"
 }
 
 test "a given putt can be corrected or removed like any other shot" {
-  tab = open_blank_hole()
+  tab = open_round([])
   log(tab, "380t+1 380t 140f 12g given")
   expect tab.is_visible("5 shots + 1 penalty") and marks(tab) == "6"
   tab.type("Distance of shot 5", "3")

@@ -1,12 +1,7 @@
 import test_tabs { BrowserTab, css, wait }
-import ../helpers { marks, open_diary }
-import ../rules/helpers as golf
+import ../helpers { marks, open_round }
 
 with test_tabs
-
-fn open_hole(line: Str) -> BrowserTab {
-  open_diary([golf.round_of([line])], "/?screen=rounds&round=round-1")
-}
 
 fn shown_shots(tab: BrowserTab) -> Text {
   List
@@ -18,7 +13,7 @@ fn shown_shots(tab: BrowserTab) -> Text {
 }
 
 test "a shot is corrected in place, and a penalty changes the score" {
-  tab = open_hole("380t 140f 12g in")
+  tab = open_round(["380t 140f 12g in"])
   tab.type("Surface of shot 2", "Sand")
   tab.type("Distance of shot 2", "95")
   tab.press("enter")
@@ -28,7 +23,7 @@ test "a shot is corrected in place, and a penalty changes the score" {
 }
 
 test "a distance that makes no sense isn't kept" {
-  tab = open_hole("380t 140f 12g in")
+  tab = open_round(["380t 140f 12g in"])
   tab.type("Distance of shot 2", each("0", "", "far", "1400", "2,5"))
   tab.click("Hole 2")
   tab.click("Hole 1")
@@ -36,7 +31,7 @@ test "a distance that makes no sense isn't kept" {
 }
 
 test "a forgotten shot is inserted, and removing the one that went in reopens the hole" {
-  tab = open_hole("380t 140f+1 12g in")
+  tab = open_round(["380t 140f+1 12g in"])
   tab.click("More for shot 2")
   tab.click("Insert a shot before it")
   expect shown_shots(tab) == "tee 380+0, fairway 140+0, fairway 140+1, green 12+0"
@@ -48,14 +43,14 @@ test "a forgotten shot is inserted, and removing the one that went in reopens th
 }
 
 test "the par that she chooses changes the card, and not the score" {
-  tab = open_hole("420t 140f 12g 2g in")
+  tab = open_round(["420t 140f 12g 2g in"])
   expect tab.value("Par") == "4" and tab.count(css("[data-shape=ring]")) == 0
   tab.type("Par", "Par 5")
   expect marks(tab) == "4" and tab.count(css("[data-shape=ring]")) == 1
 }
 
 test "a corrected surface and distance are saved, and not only left in their fields" {
-  tab = open_hole("380t 140f+1 12g in")
+  tab = open_round(["380t 140f+1 12g in"])
   tab.type("Surface of shot 2", "Sand")
   tab.type("Distance of shot 2", "95")
   tab.press("enter")
@@ -67,7 +62,7 @@ test "a corrected surface and distance are saved, and not only left in their fie
 
 test "each row has its number, its unit, and the color of its penalty and its gain" {
   // The gains on this hole are worked out in round_screen.tests.
-  tab = open_hole("140t 15s+1 2g in")
+  tab = open_round(["140t 15s+1 2g in"])
   expect tab.texts(css(".shot-number")) == ["1", "2", "3"]
   expect tab.texts(css(".shots .input span")) == ["yd", "yd", "ft"]
   expect tab.texts(css(".gained.loss")) == ["−0.21"]
@@ -80,7 +75,7 @@ test "each row has its number, its unit, and the color of its penalty and its ga
 }
 
 test "correcting a hole that she picked up on never finishes it" {
-  tab = open_hole("380t 140f 12g x")
+  tab = open_round(["380t 140f 12g x"])
   tab.type("Surface of shot 2", "Sand")
   for item in ["Insert a shot before it", "Remove this shot", "Remove this shot"] {
     tab.click("More for shot 3")
