@@ -1,6 +1,6 @@
 // Every screen has to agree with the scores that she can check for herself.
 import test_tabs { BrowserTab, css, wait }
-import ./helpers { log, marks, open_diary, open_round, usual_18 }
+import ./helpers { log, marks, open_diary, open_round, read_strokes, usual_18 }
 import ./rules/gains { Strokes, total }
 import ./rules/helpers as golf
 
@@ -19,24 +19,16 @@ const card: List<Str> = [
   "348t 180f 45r 12g 2g in",
 ]
 
-// The figure that each of these elements ends with.
-fn figures(tab: BrowserTab, selector: Str) -> List<Strokes> {
-  tab.texts(css(selector)).map(text => {
-    word = (text.cut_last(' ').1 else text).replace("−", "-").replace("+", "")
-    Strokes.read(word) else panic("“{text}” doesn't end with a figure")
-  })
-}
-
 test "one round is her usual game, on the first screen and hole by hole" {
   tab = open_diary([golf.round_of(card)])
   expect usual_18(tab) == "106.0"
 
   tab.visit("/?screen=rounds&round=round-1")
-  expect figures(tab, ".round-gain")[0].abs() <= 0.09
+  expect read_strokes(tab, ".round-gain")[0].abs() <= 0.09
   var usually_taken = List<Strokes>()
   for hole in 1..=9 {
     tab.click("Hole {hole}")
-    usually_taken.push(figures(tab, ".ledger dd")[0])
+    usually_taken.push(read_strokes(tab, ".ledger dd")[0])
   }
 
   expect 52.91 <= total(usually_taken) <= 53.09
@@ -45,15 +37,15 @@ test "one round is her usual game, on the first screen and hole by hole" {
 test "six rounds that are alike are each her usual game, and practice would better it" {
   set_time_limit(120s)
   tab = open_diary(List.filled_by(6, index => golf.round_of(card, day: index + 1)))
-  expect usual_18(tab) == "106.0" and figures(tab, ".stats dd")[1] < 106.00
+  expect usual_18(tab) == "106.0" and read_strokes(tab, ".stats dd")[1] < 106.00
   for day in 1..=6 {
     tab.visit("/?screen=rounds&round=round-{day}")
-    expect figures(tab, ".round-gain")[0].abs() <= 0.09
+    expect read_strokes(tab, ".round-gain")[0].abs() <= 0.09
   }
 
   // Progress scales each part's recent gain to 18 holes, which is twice the card.
   tab.visit("/?screen=progress")
-  gains = figures(tab, ".change")
+  gains = read_strokes(tab, ".change")
   expect gains.size == 6 and total(gains).abs() <= 0.18
 }
 
@@ -71,14 +63,14 @@ test "a hole in one is all that's known of her game, and yet nothing takes under
   tab.click("Hole 2")
   log(tab, "380t 140r 12g x")
   tab.click("Situations")
-  on_map = figures(tab, ".map button")
+  on_map = read_strokes(tab, ".map button")
   expect on_map.size == 4 and on_map.all(strokes => strokes >= 1.00)
 }
 
 test "one hole that isn't finished has no score, and leaves her usual 18 near her average" {
   (line, mark) = each(("335t 190r 90r x", "✕"), ("335t 190r 90r", "…"))
   tab = open_diary([golf.round_of(card), golf.round_of([line], day: 2)])
-  expect 104.00 <= figures(tab, ".stats dd")[0] <= 110.00
+  expect 104.00 <= read_strokes(tab, ".stats dd")[0] <= 110.00
   expect tab.texts(css(".stats dd"))[3] == "54"  // The card's 52 shots, and two of these three.
   tab.visit("/?screen=rounds&round=round-2")
   expect marks(tab) == mark and tab.count(css(".ledger")) == 0

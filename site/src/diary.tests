@@ -1,14 +1,9 @@
 // Her own rounds are kept, and the sample never gets in among them.
-import json
-import test_tabs { BrowserTab, css, open_tab, wait }
-import ./helpers { cells, log, marks, open_diary, open_plans, open_round }
+import test_tabs { css, open_tab, wait }
+import ./helpers { cells, log, marks, open_diary, open_plans, open_round, saved_round }
 import ./rules/helpers as golf
 
 with test_tabs
-
-fn saved_round(tab: BrowserTab, id: Str) -> Round? {
-  json.try_decode<Round>((try tab.stored_file("rounds/{id}")).text())
-}
 
 test "a change to the sample shows, and is gone after a reload" {
   tab = open_tab("/?screen=rounds&round=sample-1")

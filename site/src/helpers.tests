@@ -1,5 +1,6 @@
 import json
 import test_tabs { BrowserTab, css, open_tab, wait }
+import ./rules/gains { Strokes }
 import ./rules/helpers as golf
 import ./rules/plan { Plan }
 import ./rules/round { Round }
@@ -26,6 +27,10 @@ pub fn open_plans(rounds: [Round], plans: [Plan]) -> BrowserTab {
   for plan in plans { tab.store_file("plans/{plan.id}", json.encode(plan).bytes) }
   tab.visit("/?screen=progress")
   tab
+}
+
+pub fn saved_round(tab: BrowserTab, id: Str) -> Round? {
+  json.try_decode<Round>((try tab.stored_file("rounds/{id}")).text())
 }
 
 // Starts on Practice, and ends on Progress.
@@ -80,6 +85,14 @@ pub fn shots(tab: BrowserTab) -> Text {
       "{surface} {distance}+{tab.value("Penalties for {name}")}"
     })
     .join(", ")
+}
+
+// The number of strokes that each of these elements ends with, such as "−0.21".
+pub fn read_strokes(tab: BrowserTab, selector: Str) -> List<Strokes> {
+  tab.texts(css(selector)).map(text => {
+    word = (text.cut_last(' ').1 else text).replace("−", "-").replace("+", "")
+    Strokes.read(word) else panic("“{text}” doesn't end with a figure")
+  })
 }
 
 pub fn usual_18(tab: BrowserTab) -> Text { tab.texts(css(".stats dd"))[0] }

@@ -1,8 +1,7 @@
 // An older copy of a round or a plan never replaces the one that's saved.
-import json
 import random
 import test_tabs { BrowserTab, css, open_tab, wait }
-import ./helpers { log, marks, open_diary, open_plans, restore_from, set_last_day }
+import ./helpers { log, marks, open_diary, open_plans, restore_from, saved_round, set_last_day }
 import ./rules/backup
 import ./rules/helpers as golf
 import ./rules/round { Round }
@@ -215,10 +214,6 @@ fn TabModel.sees(self, id: Str, saved: Map<Text, Round?>) -> Round? {
 
 fn saved_rounds(tab: BrowserTab) -> Map<Text, Round?> {
   Map.of(Course.all, course => (Text(course.name), saved_round(tab, course.name)))
-}
-
-fn saved_round(tab: BrowserTab, id: Str) -> Round? {
-  json.try_decode<Round>((try tab.stored_file("rounds/{id}")).text())
 }
 
 fn round_at(course: Course, line: Str) -> Round {

@@ -1,7 +1,7 @@
 import random
-import test_tabs { BrowserTab, css }
-import ../helpers { cells, open_diary, open_round }
-import ../rules/gains { Strokes }
+import test_tabs { css }
+import ../helpers { cells, open_diary, open_round, read_strokes }
+import ../rules/gains { Strokes, total }
 import ../rules/helpers as golf
 
 with test_tabs
@@ -40,11 +40,6 @@ fn invent_hole(edit rng: random.Rng, ending: Str) -> PaperHole {
   hole
 }
 
-fn hundredths(tab: BrowserTab, selector: Str) -> List<Int> {
-  tab.texts(css(selector))
-    .filter_map(text => Strokes.read(text.replace("−", "-").replace("+", ""))?.units)
-}
-
 test "every screen of a round adds up to what's on a paper card" {
   set_time_limit(120s)
   (seed, endings) = each((1, "in,in,in"), (2, "in,in,x"), (3, "in,x,"), (4, ",in,in"))
@@ -56,28 +51,30 @@ test "every screen of a round adds up to what's on a paper card" {
   // Her other round keeps this one's gains from coming to zero.
   rounds = [golf.round_of(card.map(hole => hole.line[..])), golf.round_of(["380t 9g in"], day: 2)]
   tab = open_diary(rounds, "/?screen=rounds&round=round-1")
-  var gained = 0
+  var gained: Strokes = 0.00
   for position, hole in card {
     tab.click("Hole {position + 1}")
-    (gains, mark) = (hundredths(tab, ".gained"), tab.texts(css(".mark"))[position])
-    gained += gains.sum()
+    (gains, mark) = (read_strokes(tab, ".gained:not(.muted)"), tab.texts(css(".mark"))[position])
+    sum = total(gains)
+    gained += sum
     if hole.ending == "in" {
       score = hole.shots + hole.penalties
+      taken = Strokes.units(100 * score)
       expect mark == "{score}" and gains.size == hole.shots
-      expect hundredths(tab, ".ledger dd") == [gains.sum() + 100 * score, 100 * score, gains.sum()]
+      expect read_strokes(tab, ".ledger dd") == [sum + taken, taken, sum]
     } else {
       expect mark == (if hole.ending == "x" { "✕" } else { "…" })
       expect tab.count(css(".ledger")) == 0
       if hole.ending == "x" and hole.last_penalties > 0 {
-        expect gains.size == hole.shots and gains.last() == -100 * (1 + hole.last_penalties)
+        expect gains.size == hole.shots and gains.last()?.units == -100 * (1 + hole.last_penalties)
       } else {
         expect gains.size == hole.shots - 1
       }
     }
   }
 
-  expect hundredths(tab, ".round-gain") == [gained]
-  expect hundredths(tab, ".area-gains strong").sum() == gained
+  expect read_strokes(tab, ".round-gain") == [gained]
+  expect total(read_strokes(tab, ".area-gains strong")) == gained
 
   finished = card.filter(hole => hole.ending == "in")
   strokes = finished.sum(hole => hole.shots + hole.penalties)

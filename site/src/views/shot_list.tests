@@ -1,16 +1,7 @@
-import test_tabs { BrowserTab, css, wait }
-import ../helpers { marks, open_round }
+import test_tabs { css, wait }
+import ../helpers { marks, open_round, shots }
 
 with test_tabs
-
-fn shown_shots(tab: BrowserTab) -> Text {
-  List
-    .filled_by(tab.count(css(".shots li")), position => {
-      name = "shot {position + 1}"
-      "{tab.value("Surface of {name}")} {tab.value("Distance of {name}")}+{tab.value("Penalties for {name}")}"
-    })
-    .join(", ")
-}
 
 test "a shot is corrected in place, and a penalty changes the score" {
   tab = open_round(["380t 140f 12g in"])
@@ -18,7 +9,7 @@ test "a shot is corrected in place, and a penalty changes the score" {
   tab.type("Distance of shot 2", "95")
   tab.press("enter")
   tab.type("Penalties for shot 1", "+2")
-  expect shown_shots(tab) == "tee 380+2, sand 95+0, green 12+0"
+  expect shots(tab) == "tee 380+2, sand 95+0, green 12+0"
   expect marks(tab) == "5" and tab.is_visible("3 shots + 2 penalties")
 }
 
@@ -27,18 +18,18 @@ test "a distance that makes no sense isn't kept" {
   tab.type("Distance of shot 2", each("0", "", "far", "1400", "2,5"))
   tab.click("Hole 2")
   tab.click("Hole 1")
-  expect shown_shots(tab) == "tee 380+0, fairway 140+0, green 12+0"
+  expect shots(tab) == "tee 380+0, fairway 140+0, green 12+0"
 }
 
 test "a forgotten shot is inserted, and removing the one that went in reopens the hole" {
   tab = open_round(["380t 140f+1 12g in"])
   tab.click("More for shot 2")
   tab.click("Insert a shot before it")
-  expect shown_shots(tab) == "tee 380+0, fairway 140+0, fairway 140+1, green 12+0"
+  expect shots(tab) == "tee 380+0, fairway 140+0, fairway 140+1, green 12+0"
   expect marks(tab) == "5"
   tab.click("More for shot 4")
   tab.click("Remove this shot")
-  expect shown_shots(tab) == "tee 380+0, fairway 140+0, fairway 140+1"
+  expect shots(tab) == "tee 380+0, fairway 140+0, fairway 140+1"
   expect marks(tab) == "…"
 }
 
@@ -57,7 +48,7 @@ test "a corrected surface and distance are saved, and not only left in their fie
   tab.type("Penalties for shot 3", "+4")
   wait(1s)
   tab.reload()
-  expect shown_shots(tab) == "tee 380+0, sand 95+1, green 12+4" and marks(tab) == "8"
+  expect shots(tab) == "tee 380+0, sand 95+1, green 12+4" and marks(tab) == "8"
 }
 
 test "each row has its number, its unit, and the color of its penalty and its gain" {
@@ -83,5 +74,5 @@ test "correcting a hole that she picked up on never finishes it" {
     expect marks(tab) == "✕"
   }
 
-  expect shown_shots(tab) == "tee 380+0, sand 140+0"
+  expect shots(tab) == "tee 380+0, sand 140+0"
 }
