@@ -149,7 +149,7 @@ test "a tab that failed to save a plan drops its changes once another has saved 
 }
 
 test "a plan that another tab has deleted stays deleted, and her next plan is saved" {
-  first = open_plans([golf.short_round(1, 0)], [golf.plan_from(2)])
+  first = open_plans([golf.putting_round(1, 0)], [golf.plan_from(2)])
   first.set_storage_full(true)
   set_last_day(first, "2026-06-05")
   wait(1s)

@@ -1,8 +1,8 @@
-import ./helpers { AnyHole, plan_from, round_of, rounds_of }
+import ./helpers { AnyHole, diary_of, plan_from, round_of }
 
 test "any diary reads back from its backup" (holes: List<AnyHole>, plans: List<Plan>) {
-  expect read(write(rounds_of(holes), plans))
-    == Backup { golf_rounds: rounds_of(holes), practice_plans: plans }
+  rounds = diary_of(holes.map(it => it.logged()))
+  expect read(write(rounds, plans)) == Backup { golf_rounds: rounds, practice_plans: plans }
 }
 
 test "a file that breaks a rule is refused" {

@@ -1,4 +1,4 @@
-import ./helpers { AnyHole, WildHole, diary_of, is_near, place, round_of, rounds_of }
+import ./helpers { AnyHole, WildHole, diary_of, is_near, place, round_of }
 import ./hole { Hole }
 import ./situation { situation_of }
 
@@ -109,7 +109,7 @@ fn slow_forecast(rounds: [Round]) -> List<F64> {
 }
 
 test "the forecast matches a slow model, and is never under one stroke" (holes: List<AnyHole>) {
-  rounds = rounds_of(holes)
+  rounds = diary_of(holes.map(it => it.logged()))
   (forecast, expected) = (learn(rounds).forecast(), slow_forecast(rounds))
   for situation in all_situations {
     expect is_near(forecast.from(situation), expected[situation.index()])

@@ -1,4 +1,4 @@
-import ./helpers { days_of, june, june_round, season, short_round }
+import ./helpers { days_of, june, june_round, putting_round, season }
 import ./practice { Game }
 
 test "each choice picks its rounds from the season, and learns her usual 18 holes from them" {
@@ -15,7 +15,7 @@ test "each choice picks its rounds from the season, and learns her usual 18 hole
 }
 
 test "the last 20 are twenty" {
-  rounds = List.filled_by(21, index => short_round(index + 1, 0))
+  rounds = List.filled_by(21, index => putting_round(index + 1, 0))
   expect Choice.last(20).pick(rounds) == rounds[1..]
 }
 

@@ -1,5 +1,5 @@
 import ./chain { learn }
-import ./helpers { AnyHole, hole_of, round_of, rounds_of }
+import ./helpers { AnyHole, diary_of, hole_of, round_of }
 
 // With nothing learned, this has the starting guesses: 5.10 from the tee at 380 yards, 3.70 from
 // the rough at 140, 2.00 from 12 feet and 1.10 from 2 feet.
@@ -25,7 +25,7 @@ test "a round's gains go to the part of the game that each shot started in" {
 }
 
 test "the parts of the game share out exactly the holes' gains" (holes: List<AnyHole>) {
-  rounds = rounds_of(holes)
+  rounds = diary_of(holes.map(it => it.logged()))
   yardstick = Yardstick(learn(rounds).forecast())
   for round in rounds {
     by_area = Area.all.flat_map(area => yardstick.gains_in(round, area))
@@ -35,7 +35,7 @@ test "the parts of the game share out exactly the holes' gains" (holes: List<Any
 }
 
 test "what she usually takes on finished holes adds up to what she took" (holes: List<AnyHole>) {
-  rounds = rounds_of(holes.map(hole => AnyHole { ..hole, is_abandoned: false }))
+  rounds = diary_of(holes.map(it => AnyHole { ..it, is_abandoned: false }.logged()))
   yardstick = Yardstick(learn(rounds).forecast())
   ledgers = rounds.flat_map(round => round.holes.filter_map(hole => yardstick.ledger(hole.play)))
   expect ledgers.size == holes.size

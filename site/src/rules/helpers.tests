@@ -28,11 +28,11 @@ pub fn june_round(lines: [Str], day: Int) -> Round {
   Round { ..round_of(lines, day: day), date: june(day) }
 }
 
-// Eighteen short holes on a day in June. Those after the three-putts and missed greens are good.
-pub fn short_round(day: Int, three_putts: Int, missed_greens: Int = 0) -> Round {
+// Short holes on a day in June. Those after the three-putts and missed greens are good.
+pub fn putting_round(day: Int, three_putts: Int, missed_greens: Int = 0, holes: Int = 18) -> Round {
   poor = List.filled(three_putts, "140t 15g 5g 2g in"[..])
     + List.filled(missed_greens, "140t 30r 15g 2g in"[..])
-  june_round(poor + List.filled(18 - poor.size, "140t 15g 2g in"[..]), day)
+  june_round(poor + List.filled(holes - poor.size, "140t 15g 2g in"[..]), day)
 }
 
 // A round a day from June 1 to 8. She scores 66 three times, and then mends her putting and scores
@@ -40,7 +40,7 @@ pub fn short_round(day: Int, three_putts: Int, missed_greens: Int = 0) -> Round 
 pub fn season() -> List<Round> {
   List.filled_by(
     8,
-    index => short_round(index + 1, if index < 3 { 9 } else { 1 }, missed_greens: 3),
+    index => putting_round(index + 1, if index < 3 { 9 } else { 1 }, missed_greens: 3),
   )
 }
 
@@ -81,15 +81,7 @@ pub fn AnyHole.line(self) -> Text {
   "{words.join(" ")} {if @is_abandoned { "x" } else { "in" }}"
 }
 
-pub fn rounds_of(holes: [AnyHole]) -> List<Round> {
-  var rounds = List<Round>()
-  for chunk in holes.chunks(9) {
-    lines = chunk.map(hole => hole.line())
-    rounds.push(round_of(lines.map(line => line[..])))
-  }
-
-  rounds
-}
+pub fn AnyHole.logged(self) -> Hole { hole_of(@line()) }
 
 // Any shots at all, and any ending. They're logged as she would log them, since a Hole that's
 // generated under `stet test --js` may break its type's claim.

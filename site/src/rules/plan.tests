@@ -1,4 +1,4 @@
-import ./helpers { days_of, june, june_round, plan_from, season, short_round }
+import ./helpers { days_of, june, june_round, plan_from, putting_round, season }
 
 fn days_on_sides(plan: Plan, rounds: [Round]) -> (List<Int>, List<Int>) {
   sides = plan.sides(rounds)
@@ -19,8 +19,8 @@ test "either side can be empty" {
 
 test "Before is her last ten rounds of six holes or more, and During has no limit" {
   five_holes = List.filled(5, "140t in"[..])
-  earlier = List.filled_by(11, index => short_round(index + 1, 0)) + [june_round(five_holes, 12)]
-  later = List.filled(25, short_round(13, 0)) + [june_round(five_holes + ["140t x"], 14)]
+  earlier = List.filled_by(11, index => putting_round(index + 1, 0)) + [june_round(five_holes, 12)]
+  later = List.filled(25, putting_round(13, 0)) + [june_round(five_holes + ["140t x"], 14)]
   expect plan_from(13).sides(earlier + later)
     == Sides { before: earlier[1..11], during: later[..25] }
 }

@@ -1,5 +1,5 @@
 import ./gains { Strokes, rounded }
-import ./helpers { AnyHole, WildHole, diary_of, hole_of, place, round_of, rounds_of }
+import ./helpers { AnyHole, WildHole, diary_of, hole_of, place, round_of }
 import ./shot { Shot }
 
 const green_hit = "140t 15g 2g in"
@@ -39,7 +39,7 @@ test "with no rounds, or no misses, there is no advice" {
 }
 
 test "practice never costs strokes, and more of it never saves fewer" (holes: List<AnyHole>) {
-  game = Game(rounds_of(holes))
+  game = Game(diary_of(holes.map(it => it.logged())))
   for area in Area.all {
     expect 0.00 == game.saving([area], 0) <= game.saving([area], 20) <= game.saving(Area.all, 20)
     expect game.saving([area], 20) <= game.saving([area], 50)
@@ -69,8 +69,9 @@ test "an unfinished hole counts as what she usually needs from its tee, and not 
 test "no figure depends on an open hole's last penalty, or on picking up without one" (
   holes: List<AnyHole>,
 ) {
-  picked_up = Game(rounds_of(holes) + [round_of(["380t 140f x"])])
-  left_open = Game(rounds_of(holes) + [round_of([each("380t 140f", "380t 140f+4")])])
+  rounds = diary_of(holes.map(it => it.logged()))
+  picked_up = Game(rounds + [round_of(["380t 140f x"])])
+  left_open = Game(rounds + [round_of([each("380t 140f", "380t 140f+4")])])
   expect picked_up.usual_round() == left_open.usual_round() >= 18.00
   expect picked_up.forecast == left_open.forecast
 }
@@ -83,7 +84,7 @@ test "picking up after a penalty teaches just what playing that shot again does"
   lost = Shot { ..last, penalties: max(last.penalties, 1) }
   games = [[lost][..], [lost, Shot { ..lost, penalties: 0 }][..]].map(shots => {
     hole = WildHole { shots: before + shots, ending: :abandoned }.logged()
-    Game(rounds_of(others) + diary_of([hole]))
+    Game(diary_of(others.map(it => it.logged())) + diary_of([hole]))
   })
 
   expect games[0] == games[1]

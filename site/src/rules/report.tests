@@ -1,5 +1,5 @@
 import ./choice { Choice }
-import ./helpers { AnyHole, june, june_round, plan_from, season, short_round }
+import ./helpers { AnyHole, june, june_round, plan_from, putting_round, season }
 
 fn tallies(report: Report) -> Text {
   [report.before, report.during].map(it => "{it.rounds}: {it.misses} of {it.shots}").join(", ")
@@ -25,7 +25,7 @@ test "a plan that has ended is measured against its own rounds alone" {
   expect report.gains == Gains { before: -3.42, during: 4.58 } and report.verdict == :improving
 
   expect Report(plan, season().filter(round => round.date != june(7))) == report
-  expect Report(plan, season() + [short_round(9, 18)]) == report
+  expect Report(plan, season() + [putting_round(9, 18)]) == report
 }
 
 test "it's too soon to say with one round on a side, however large the change" {
@@ -72,7 +72,7 @@ test "a round counts from its sixth hole, even if she finished none" {
 test "twice the standard error is enough for a plan, and less isn't" {
   (before, during, verdict) =
     each((6, 2, Verdict.improving), (2, 6, Verdict.slipping), (5, 2, Verdict.steady))
-  rounds = [1, 2, 3, 4].map(day => short_round(day, if day < 3 { before } else { during }))
+  rounds = [1, 2, 3, 4].map(day => putting_round(day, if day < 3 { before } else { during }))
   report = Report(plan_from(3), rounds)
   expect report.gains?.change().units == 100 * (before - during) and report.verdict == verdict
 }

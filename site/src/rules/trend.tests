@@ -1,17 +1,9 @@
 import ./chain { learn }
-import ./helpers { AnyHole, round_of }
+import ./helpers { AnyHole, putting_round, round_of }
 
 // Against the starting guesses, two putts from 15 feet gain nothing, and three lose a stroke.
-fn nine_holes(three_putts: Int) -> Round {
-  round_of(List.filled_by(9, hole => if hole < three_putts {
-    "140t 15g 5g 2g in"
-  } else {
-    "140t 15g 2g in"
-  }))
-}
-
 fn trend_in(area: Area, three_putts: [Int]) -> Trend {
-  rounds = comparable(three_putts.map(nine_holes))
+  rounds = comparable(three_putts.map(count => putting_round(1, count, holes: 9)))
   trend(rounds, count_earlier(rounds.size), area, Yardstick(learn([]).forecast()), least_errors)
 }
 
@@ -37,7 +29,8 @@ test "a change that luck could explain isn't called one" {
 
 test "only the latest twenty rounds of six holes or more are compared" {
   short = round_of(List.filled(5, "140t in"[..]))
-  expect trends([nine_holes(0), short, nine_holes(0), nine_holes(0)]).is_empty()
+  long = putting_round(1, 0, holes: 9)
+  expect trends([long, short, long, long]).is_empty()
   expect trend_in(:putting, [9] + List.filled(20, 0)).by_round == List.filled(20, Strokes.units(0))
 }
 

@@ -62,7 +62,7 @@ test "once a plan has a last day, deleting or adding a later round changes nothi
   tab.click("More for this round")
   tab.click("Delete this round")
   wait(1s)
-  expect plan_lines(open_plans([golf.short_round(9, 18)], [])) == ended
+  expect plan_lines(open_plans([golf.putting_round(9, 18)], [])) == ended
 }
 
 test "a last day can be the start, but one before it is refused, and the plan stays as it was" {

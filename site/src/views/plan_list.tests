@@ -90,7 +90,7 @@ test "a plan can have a verdict where the chart has none" {
     (6, 2, "Improving", "+4.00 a round, from −2.22 to +1.78"),
     (2, 6, "Slipping", "−4.00 a round, from +1.78 to −2.22"),
   )
-  rounds = [1, 2, 3, 4].map(day => golf.short_round(day, if day < 3 { before } else { during }))
+  rounds = [1, 2, 3, 4].map(day => golf.putting_round(day, if day < 3 { before } else { during }))
   tab = open_plans(rounds, [golf.plan_from(3)])
   expect plan_lines(tab)[1] == verdict and plan_lines(tab)[3] == result
   expect tab.texts(css(".trends .badge"))[5] == "No clear change"

@@ -89,13 +89,12 @@ test "a golfer who starts three-putting is told that she's slipping" {
   expect tab.texts(css(".change"))[5] == "−18.00 a round, from +8.46 to −9.54"
 }
 
-// Opens Progress on rounds of 18 holes, each with this many three-putts.
-fn open_progress(three_putts: [Int]) -> BrowserTab {
-  rounds = List.filled_by(three_putts.size, index => {
-    poor = List.filled(three_putts[index], "140t 15g 5g 2g in"[..])
-    golf.round_of(poor + List.filled(18 - poor.size, "140t 15g 2g in"[..]), day: index + 1)
-  })
-
+// Opens Progress on a round a day, each with this many three-putts.
+fn open_progress(three_putts: [Int], holes: Int = 18) -> BrowserTab {
+  rounds = List.filled_by(
+    three_putts.size,
+    index => golf.putting_round(index + 1, three_putts[index], holes: holes),
+  )
   open_diary(rounds, "/?screen=progress")
 }
 
@@ -221,24 +220,20 @@ test "older rounds, short rounds and her choice of rounds change nothing on the 
 }
 
 test "a chart is read out to the nearest tenth, while its dots keep their hundredths" {
-  rounds = List.filled_by(4, index => {
-    poor = List.filled([0, 0, 2, 4][index], "140t 15g 5g 2g in"[..])
-    golf.round_of(poor + List.filled(7 - poor.size, "140t 15g 2g in"[..]), day: index + 1)
-  })
-
   // The last round loses 2.74 on 7 holes, which is 7.046 on 18.
-  tab = open_diary(rounds, "/?screen=progress")
-  expect tab.attribute(css("#dot-putting-3"), "data-tip") == "Heath, Mar 4, 2026: −7.05"
+  tab = open_progress([0, 0, 2, 4], holes: 7)
+  expect tab.attribute(css("#dot-putting-3"), "data-tip") == "Heath, Jun 4, 2026: −7.05"
   expect tab.attribute(css("article:last-child svg[role=group]"), "aria-label")
     == "Strokes gained in each round: 3.2, 3.2, −1.9, −7.0"
 }
 
 test "over the same rounds of uneven lengths, a chart and a plan differ only in their verdicts" {
-  rounds = [(1, 18, 7), (2, 9, 4), (3, 18, 3), (4, 7, 1)].map(((day, holes, three_putts)) => {
-    poor = List.filled(three_putts, "140t 15g 5g 2g in"[..])
-    golf.june_round(poor + List.filled(holes - poor.size, "140t 15g 2g in"[..]), day)
-  })
-
+  rounds = [
+    golf.putting_round(1, 7),
+    golf.putting_round(2, 4, holes: 9),
+    golf.putting_round(3, 3),
+    golf.putting_round(4, 1, holes: 7),
+  ]
   tab = helpers.open_plans(rounds, [golf.plan_from(3)])
   change = "+4.45 a round, from −2.47 to +1.98"
   expect tab.texts(css(".trends .change"))[5] == change
