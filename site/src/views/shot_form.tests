@@ -1,3 +1,4 @@
+import random
 import test_tabs { BrowserTab, css, open_tab }
 import ../helpers { log, marks, open_diary, open_round, shots, start_round, usual_18 }
 import ../rules/helpers as golf
@@ -141,4 +142,68 @@ test "last time's length is offered only for a first shot from the tee" {
   log(tab, "400")
   tab.click("Tee")
   expect tab.attribute("Distance to the hole", "placeholder") == "Distance to the hole"
+}
+
+// The controls for the next shot that are off the window, or behind one of its bars.
+fn hidden_controls(tab: BrowserTab) -> List<Text> {
+  (top_bar, bottom_bar) = (tab.bounding_box(css(".shell > header")), tab.bounding_box(css("nav")))
+  controls = [
+    css(".surfaces"),
+    "Distance to the hole",
+    "Add shot",
+    "It went in",
+    "Next putt given",
+    "I picked up",
+  ]
+  controls.filter(control => {
+    box = tab.bounding_box(control)
+    box.y < top_bar.y + top_bar.height or box.y + box.height > bottom_bar.y
+  })
+}
+
+test "on a phone, the controls are in full view after each shot" {
+  tab = open_tab("/")
+  tab.resize(390, 740)
+  start_round(tab, "Heath")
+  for distance in ["380", "200", "90", "20", "6", "2"] {
+    tab.type("Distance to the hole", distance)
+    tab.click("Add shot")
+    expect hidden_controls(tab) == [] and not tab.overflows_horizontally(css("html"))
+  }
+}
+
+type Entry = tapped | entered | three_at_once | from_sand | mistyped | on_next_hole
+
+test "on any phone, whatever she enters leaves the controls in full view" {
+  set_time_limit(120s)
+  tab = open_tab("/")
+  (width, height) = each((390, 740), (320, 568), (740, 390))
+  tab.resize(width, height)
+  start_round(tab, "Heath")
+
+  // A run in Chromium is slow, so each phone gets one long run with every kind of entry in it.
+  var entries = Entry.all.flat_map(entry => List.filled(4, entry)), rng = random.new(width)
+  rng.shuffle(edit entries)
+  for entry in entries {
+    match entry {
+      :tapped => {
+        tab.type("Distance to the hole", "200")
+        tab.click("Add shot")
+      }
+      :entered => log(tab, "90")
+      :three_at_once => log(tab, "380t 140r+1 12g")
+      :from_sand => {
+        tab.click("Sand")
+        log(tab, "15")
+      }
+      :mistyped => log(tab, "14q")
+      :on_next_hole => {
+        log(tab, "2g in")
+        tab.press("enter")
+        log(tab, "380")
+      }
+    }
+
+    expect hidden_controls(tab) == []
+  }
 }

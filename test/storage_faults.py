@@ -1,5 +1,5 @@
 #!/usr/bin/env python3
-"""While the browser refuses to read her diary, the page says so, and saves nothing over it."""
+"""When the browser refuses to read or to save her diary, the page says so, and overwrites nothing."""
 import json
 import random
 import sys
