@@ -236,15 +236,15 @@ pub fn Forecast.after(self, outcome: Outcome) -> F64 {
 
 pub fn Chain.forecast(self) -> Forecast { @forecast_if(_ => 1.0) }
 
-// The forecast if each step happened `scale` times as often as it has.
-pub fn Chain.forecast_if(self, scale: fn(Step) -> F64) -> Forecast {
+// The forecast if each step happened `weight` times as often as it has.
+pub fn Chain.forecast_if(self, weight: fn(Step) -> F64) -> Forecast {
   var equations = all_situations.map(situation => @guess_equation(situation))
   for step, count in @counts {
-    weight = F64(count) * scale(step)
+    shots = F64(count) * weight(step)
     edit equation = equations[step.from.index()]
-    equation.coefficients[step.from.index()] += weight
-    equation.total += weight * F64(step.strokes())
-    if step.to is :at(next) { equation.coefficients[next.index()] -= weight }
+    equation.coefficients[step.from.index()] += shots
+    equation.total += shots * F64(step.strokes())
+    if step.to is :at(next) { equation.coefficients[next.index()] -= shots }
   }
 
   Forecast { strokes: linear.solve(equations) }

@@ -12,21 +12,6 @@ pub fn rounded(strokes: F64) -> Strokes {
   Strokes.from_float(strokes, :half_even) else panic("a number of strokes isn't finite")
 }
 
-// A figure that's shown in tenths. It's never made from hundredths, since 0.647 would then go to
-// 0.65 and on to 0.7. Its nine places drop only the noise of the floats that it's worked out in.
-pub type Precise = Decimal(9)
-
-pub fn precise(figure: F64) -> Precise {
-  Precise.from_float(figure, :half_even) else panic("a figure isn't finite")
-}
-
-// The nearest number of tenths. A tie goes away from zero.
-pub fn count_tenths(figure: Precise) -> Int {
-  claim (100_000_000 * result - figure.units).abs() <= 50_000_000
-
-  figure.div(100_000_000, :half_up).units
-}
-
 // A forecast that's rounded to the hundredths that the page shows. Gains are worked out from these
 // and never rounded again, so the figures on the screen add up exactly.
 pub type Yardstick { strokes: List<Strokes> }

@@ -5,7 +5,8 @@
 // includes the chips and putts that would no longer be needed.
 import ./area { Area, area_of, is_miss }
 import ./chain { Chain, Forecast }
-import ./gains { Precise, Yardstick, count_tenths, precise }
+import ./gains { Yardstick }
+import ./precise { Precise, count_tenths, precise, units_in_one }
 import ./round { Round }
 import ./situation { Situation, all_situations, situation_count }
 import ./step { Step, steps_of }
@@ -43,7 +44,7 @@ pub fn Game.new(rounds: [Round]) -> Game {
 
   // If she has finished every hole that has a shot, her usual round is what she really averages.
   claim if is_all_finished(rounds) and holes_in(rounds) > 0 {
-    result.usual_round().units == 1_000_000_000 * 18 * strokes_in(rounds) / holes_in(rounds)
+    result.usual_round().units == units_in_one * 18 * strokes_in(rounds) / holes_in(rounds)
   }
 
   // What's learned then agrees with it. Over those holes, what she usually takes adds up to what
@@ -88,7 +89,7 @@ fn fits_scores(yardstick: Yardstick, rounds: [Round]) -> Bool {
 fn true_average(rounds: [Round]) -> Precise? {
   claim (result is not none) == (is_all_finished(rounds) and holes_in(rounds) > 0)
   claim if result is some(average) {
-    average.units == 1_000_000_000 * 18 * strokes_in(rounds) / holes_in(rounds)
+    average.units == units_in_one * 18 * strokes_in(rounds) / holes_in(rounds)
   }
 
   var strokes = 0, holes = 0
@@ -100,7 +101,7 @@ fn true_average(rounds: [Round]) -> Precise? {
     }
   }
 
-  if holes == 0 { none } else { Precise.units(18_000_000_000 * strokes / holes) }
+  if holes == 0 { none } else { Precise.units(units_in_one * 18 * strokes / holes) }
 }
 
 spec fn is_all_finished(rounds: [Round]) -> Bool {
@@ -156,7 +157,7 @@ pub fn Game.saving(self, areas: [Area], mended: Percent) -> Precise {
     splits = split_shots(@chain, best)
     next = @chain.forecast_if(step => {
       if areas.has(area_of(step.from)) {
-        scale(step, splits[step.from.index()], mended)
+        weight_after_practice(step, splits[step.from.index()], mended)
       } else {
         1.0
       }
@@ -172,7 +173,7 @@ pub fn Game.saving(self, areas: [Area], mended: Percent) -> Precise {
 const negligible = 1e-9
 
 // The good shots take on exactly the weight that the misses give up.
-fn scale(step: Step, split: Split, mended: Percent) -> F64 {
+fn weight_after_practice(step: Step, split: Split, mended: Percent) -> F64 {
   if split.cost_of_misses() == 0.0 { return 1.0 }
 
   share = F64(mended) / 100.0

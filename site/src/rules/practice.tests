@@ -106,7 +106,7 @@ test "the checks pass on freak diaries too, where the guesses' scale is zero or 
   for holes in [aces, [hole_of(endless)], aces + [hole_of(endless)]] {
     game = Game(diary_of(holes))
     expect game.usual_round().units
-      == 18_000_000_000 * holes.sum(hole => hole.strokes()) / holes.size
+      == units_in_one * 18 * holes.sum(hole => hole.strokes()) / holes.size
     expect game.yardstick.from(place("2g")) >= 1.00
   }
 }

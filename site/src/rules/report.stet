@@ -1,8 +1,9 @@
 // Whether a plan worked.
 import ./area { Area, area_of, is_miss }
-import ./gains { Precise, Strokes }
+import ./gains { Strokes }
 import ./plan { Plan, Sides }
 import ./practice { Game }
+import ./precise { Precise }
 import ./round { Round }
 import ./step { steps_in }
 import ./trend { Verdict }

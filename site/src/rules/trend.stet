@@ -1,8 +1,9 @@
 // Tells which parts of her game are improving, by comparing her recent rounds with those before.
 // Both halves are measured by one yardstick, so a difference between them is a change in her play.
 import ./area { Area }
-import ./gains { Precise, Strokes, Yardstick, precise, rounded, total }
+import ./gains { Strokes, Yardstick, rounded, total }
 import ./practice { Game }
+import ./precise { Precise, precise }
 import ./round { Round, latest }
 import ./step { count_played }
 

@@ -2,8 +2,8 @@
 import ../analysis
 import ../diary
 import ../rules/area { Area, describe_miss }
-import ../rules/gains { Precise }
 import ../rules/practice { Opportunity, is_worth_advising }
+import ../rules/precise { Precise }
 import ./chosen_rounds { RoundChooser }
 import ./method { Method }
 import ./verdict { Verdict }

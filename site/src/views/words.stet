@@ -1,5 +1,6 @@
 // How figures are written.
-import ../rules/gains { Precise, Strokes, count_tenths }
+import ../rules/gains { Strokes }
+import ../rules/precise { Precise, count_tenths }
 import ../rules/round { Round }
 
 // An estimate doesn't deserve a second decimal place.
