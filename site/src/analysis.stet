@@ -4,7 +4,8 @@ import storage
 import ./diary
 import ./rules/area { Area }
 import ./rules/choice { Choice }
-import ./rules/practice { Game, Percent }
+import ./rules/game { Game }
+import ./rules/practice { Percent }
 import ./rules/trend
 
 data Questions { mended: Percent = 20, hunch: Area? = none }

@@ -1,5 +1,5 @@
+import ./game { Game }
 import ./helpers { days_of, june, june_round, putting_round, season }
-import ./practice { Game }
 
 test "each choice picks its rounds from the season, and learns her usual 18 holes from them" {
   (choice, first_day, usual) = each(

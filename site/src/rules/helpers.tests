@@ -6,6 +6,10 @@ import ./shorthand
 import ./shot { Shot }
 import ./situation { Situation, situation_of }
 
+pub const green_hit = "140t 15g 2g in"
+pub const green_missed = "140t 15r 15g 2g in"
+pub const three_putted = "140t 15g 5g 2g in"
+
 pub fn hole_of(line: Str) -> Hole {
   var hole = Hole()
   shorthand.log_line(edit hole, line, :tee) catch e { panic("the test's hole can't be read") }
@@ -30,9 +34,9 @@ pub fn june_round(lines: [Str], day: Int) -> Round {
 
 // Short holes on a day in June. Those after the three-putts and missed greens are good.
 pub fn putting_round(day: Int, three_putts: Int, missed_greens: Int = 0, holes: Int = 18) -> Round {
-  poor = List.filled(three_putts, "140t 15g 5g 2g in"[..])
+  poor = List.filled(three_putts, three_putted[..])
     + List.filled(missed_greens, "140t 30r 15g 2g in"[..])
-  june_round(poor + List.filled(holes - poor.size, "140t 15g 2g in"[..]), day)
+  june_round(poor + List.filled(holes - poor.size, green_hit[..]), day)
 }
 
 // A round a day from June 1 to 8. She scores 66 three times, and then mends her putting and scores

@@ -1,8 +1,9 @@
 // Whether a plan worked.
 import ./area { Area, area_of, is_miss }
 import ./gains { Strokes }
+import ./game { Game }
 import ./plan { Plan, Sides }
-import ./practice { Game }
+import ./practice
 import ./precise { Precise }
 import ./round { Round }
 import ./step { steps_in }
@@ -58,7 +59,11 @@ fn compare(plan: Plan, sides: Sides) -> Report {
   var report = Report {
     before: tally(before, plan.area),
     during: tally(during, plan.area),
-    hoped_for: if before.is_empty() { none } else { Game(before).saving([plan.area], plan.mended) },
+    hoped_for: if before.is_empty() {
+      none
+    } else {
+      practice.saving(Game(before), [plan.area], plan.mended)
+    },
     gains: none,
     verdict: :too_few,
   }

@@ -49,13 +49,13 @@ test "a figure that needs an empty side is left out" {
 
   last = Report(plan_from(9), season())
   expect tallies(last) == "8: 64 of 320, 0: 0 of 0"
-  expect last.hoped_for == Game(season()).saving([:putting], 20)
+  expect last.hoped_for == practice.saving(Game(season()), [:putting], 20)
   expect last.gains is none and last.verdict == :too_few
 }
 
 test "the saving that she hoped for goes by the plan's share" {
   hoped_for = Report(Plan { ..plan_from(4), mended: 50 }, season()).hoped_for
-  expect hoped_for == Game(season()[..3]).saving([:putting], 50)
+  expect hoped_for == practice.saving(Game(season()[..3]), [:putting], 50)
   expect hoped_for != Report(plan_from(4), season()).hoped_for
 }
 
@@ -115,5 +115,5 @@ test "a golfer who mends her chipping after 30 poor rounds sees that it worked, 
 
   lately = Game(Choice.since(plan.start).pick(rounds))
   expect Game(rounds).usual_round() == 73.00 and lately.usual_round() == 67.00
-  expect lately.best_practice(20) == Area.approach
+  expect practice.best_practice(lately, 20) == Area.approach
 }

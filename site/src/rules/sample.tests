@@ -1,13 +1,15 @@
 import ./area { Area }
+import ./confidence { confidence_in }
+import ./game { Game }
 import ./helpers { round_of }
-import ./practice { Game, confidence }
+import ./practice
 import ./trend { Verdict, trends }
 
 test "the analysis finds the habits that the sample's golfer was given" {
   rounds = sample_season()
   game = Game(rounds)
-  expect game.best_practice(20) == Area.approach
-  expect confidence(rounds, :approach, 20) == :consistent
+  expect practice.best_practice(game, 20) == Area.approach
+  expect confidence_in(rounds, :approach, 20) == :consistent
 
   found = trends(rounds)
   expect found[Int(Area.short_game)].verdict == :improving

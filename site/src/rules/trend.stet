@@ -2,7 +2,7 @@
 // Both halves are measured by one yardstick, so a difference between them is a change in her play.
 import ./area { Area }
 import ./gains { Strokes, Yardstick, rounded, total }
-import ./practice { Game }
+import ./game { Game }
 import ./precise { Precise, precise }
 import ./round { Round, latest }
 import ./step { count_played }

@@ -20,7 +20,7 @@ pub view PracticeScreen() {
 }
 
 view Ranking() {
-  live ranked = analysis.game.opportunities(analysis.mended)
+  live ranked = practice.opportunities(analysis.game, analysis.mended)
 
   <section>
     <header>
@@ -53,7 +53,7 @@ view Ranking() {
 
 view Totals() {
   live usual = analysis.game.usual_round()
-  live improved = @usual - analysis.game.saving(Area.all, analysis.mended)
+  live improved = @usual - practice.saving(analysis.game, Area.all, analysis.mended)
 
   <dl class="stats">
     <div><dt>"Your usual 18 holes"</dt><dd>{tenths(@usual)}</dd></div>

@@ -2,6 +2,7 @@
 import icons { Icon }
 import ../analysis
 import ../rules/chain { Lead, guess_weight }
+import ../rules/practice
 import ../rules/situation { Situation }
 import ./chosen_rounds { AllRoundsButton, RoundChooser }
 import ./situation_map { SituationMap }
@@ -44,7 +45,7 @@ pub view SituationsScreen(edit from: Int?) {
 
 // The map opens on the situation that most needs practice, if there is one.
 fn first_choice(situations: [Situation]) -> Situation? {
-  if analysis.game.opportunities(analysis.mended)[0].focus is some(focus) { return focus }
+  if practice.opportunities(analysis.game, analysis.mended)[0].focus is some(focus) { return focus }
   situations.max_by(it => analysis.game.chain.shots_from(it))
 }
 

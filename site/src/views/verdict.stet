@@ -1,14 +1,15 @@
 // The answer to "what should I practice?", set against what she blames.
 import ../analysis
 import ../rules/area { Area }
-import ../rules/practice { Confidence }
+import ../rules/confidence { Confidence, confidence_in, holes_for_confidence }
+import ../rules/practice
 import ./chosen_rounds { AllRoundsButton }
 import ./plan_dialog { PlanDialog }
 import ./words { tenths }
 
 pub view Verdict() {
   var is_planning = false
-  live best = analysis.game.best_practice(analysis.mended)
+  live best = practice.best_practice(analysis.game, analysis.mended)
 
   <section class="verdict">
     <Landscape/>
@@ -46,9 +47,11 @@ pub view Verdict() {
 }
 
 view Advice(best: Area) {
-  live confidence = practice.confidence(analysis.chosen, best, analysis.mended)
+  live confidence = confidence_in(analysis.chosen, best, analysis.mended)
 
-  fn saving(area: Area) -> Text { tenths(analysis.game.saving([area], analysis.mended)) }
+  fn saving(area: Area) -> Text {
+    tenths(practice.saving(analysis.game, [area], analysis.mended))
+  }
 
   <h1>
     match analysis.hunch {
@@ -82,9 +85,9 @@ fn explain(confidence: Confidence) -> Text {
   rounds = if analysis.is_any_left_out { "the chosen rounds" } else { "your rounds" }
   match confidence {
     :too_early if analysis.is_any_left_out =>
-      "This is only a first impression until {rounds} have {practice.holes_for_confidence} holes."
+      "This is only a first impression until {rounds} have {holes_for_confidence} holes."
     :too_early =>
-      "This is only a first impression until you've logged {practice.holes_for_confidence} holes."
+      "This is only a first impression until you've logged {holes_for_confidence} holes."
     :mixed => "It's a close call: split {rounds} in two, and the halves don't both say this."
     :consistent => "It holds up: split {rounds} in two, and each half says the same."
   }
