@@ -4,8 +4,8 @@ import time { Date }
 import ./area { Area }
 import ./practice { Percent }
 import ./round { Round, latest }
+import ./spell { is_long_enough }
 import ./step { count_played }
-import ./trend { is_long_enough }
 
 pub const most_before = 10
 

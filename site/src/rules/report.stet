@@ -1,13 +1,12 @@
 // Whether a plan worked.
 import ./area { Area, area_of, is_miss }
-import ./gains { Strokes }
 import ./game { Game }
 import ./plan { Plan, Sides }
 import ./practice
 import ./precise { Precise }
 import ./round { Round }
+import ./spell { Shift, Verdict, judge, merge, spell_in }
 import ./step { steps_in }
-import ./trend { Verdict }
 
 pub const least_rounds = 2
 
@@ -21,14 +20,9 @@ pub data Report {
   before: Tally,
   during: Tally,
   hoped_for: Precise?,
-  gains: Gains?,
+  shift: Shift?,  // It's against a game that's learned from both sides.
   verdict: Verdict,
 }
-
-// The strokes gained in 18 holes, against a game that's learned from both sides.
-pub data Gains { before: Strokes, during: Strokes }
-
-pub fn Gains.change(self) -> Strokes { @during - @before }
 
 pub fn Report.new(plan: Plan, rounds: [Round]) -> Report {
   claim result.before.rounds == plan.sides(rounds).before.size
@@ -36,7 +30,7 @@ pub fn Report.new(plan: Plan, rounds: [Round]) -> Report {
 
   // A figure that needs an empty side is left out, and no other is.
   claim (result.hoped_for is none) == (result.before.rounds == 0)
-  claim (result.gains is none) == (result.before.rounds == 0 or result.during.rounds == 0)
+  claim (result.shift is none) == (result.before.rounds == 0 or result.during.rounds == 0)
 
   // She is never given a verdict from under two rounds on a side.
   claim if min(result.before.rounds, result.during.rounds) < 2 { result.verdict == :too_few }
@@ -64,16 +58,20 @@ fn compare(plan: Plan, sides: Sides) -> Report {
     } else {
       practice.saving(Game(before), [plan.area], plan.mended)
     },
-    gains: none,
+    shift: none,
     verdict: :too_few,
   }
 
   if before.is_empty() or during.is_empty() { return report }
 
-  both = before + during
-  found = trend.trend(both, before.size, plan.area, Game(both).yardstick, least_errors)
-  report.gains = Gains { before: found.earlier, during: found.recent }
-  if min(before.size, during.size) >= least_rounds { report.verdict = found.verdict }
+  yardstick = Game(before + during).yardstick
+  earlier = merge(before.map(round => spell_in(round, plan.area, yardstick)))
+  recent = merge(during.map(round => spell_in(round, plan.area, yardstick)))
+  report.shift = Shift(earlier, recent)
+  if min(before.size, during.size) >= least_rounds {
+    report.verdict = judge(earlier, recent, least_errors)
+  }
+
   report
 }
 

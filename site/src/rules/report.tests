@@ -9,20 +9,20 @@ test "her putting plan worked" {
   report = Report(plan_from(4), season())
   expect tallies(report) == "3: 54 of 135, 5: 10 of 185"
   expect report.hoped_for is some(saving) and 1.55 <= saving < 1.65
-  expect report.gains == Gains { before: -5.04, during: 2.96 } and report.verdict == :improving
+  expect report.shift == Shift { earlier: -5.04, recent: 2.96 } and report.verdict == :improving
 }
 
 test "her approach shots didn't change" {
   report = Report(Plan { ..plan_from(4), area: :approach }, season())
   expect tallies(report) == "3: 9 of 54, 5: 15 of 90"
-  expect report.gains?.change() == 0.00 and report.verdict == :steady
+  expect report.shift?.change() == 0.00 and report.verdict == :steady
 }
 
 test "a plan that has ended is measured against its own rounds alone" {
   plan = plan_from(4, last_day: 5)
   report = Report(plan, season())
   expect tallies(report) == "3: 54 of 135, 2: 4 of 74"
-  expect report.gains == Gains { before: -3.42, during: 4.58 } and report.verdict == :improving
+  expect report.shift == Shift { earlier: -3.42, recent: 4.58 } and report.verdict == :improving
 
   expect Report(plan, season().filter(round => round.date != june(7))) == report
   expect Report(plan, season() + [putting_round(9, 18)]) == report
@@ -30,7 +30,7 @@ test "a plan that has ended is measured against its own rounds alone" {
 
 test "it's too soon to say with one round on a side, however large the change" {
   report = Report(each(plan_from(4, last_day: 4), plan_from(2)), season())
-  expect report.verdict == :too_few and report.gains is not none
+  expect report.verdict == :too_few and report.shift is not none
 }
 
 test "it's too soon to say until each side has ten shots" {
@@ -45,12 +45,12 @@ test "it's too soon to say until each side has ten shots" {
 test "a figure that needs an empty side is left out" {
   first = Report(plan_from(1), season())
   expect tallies(first) == "0: 0 of 0, 8: 64 of 320"
-  expect first.hoped_for is none and first.gains is none and first.verdict == :too_few
+  expect first.hoped_for is none and first.shift is none and first.verdict == :too_few
 
   last = Report(plan_from(9), season())
   expect tallies(last) == "8: 64 of 320, 0: 0 of 0"
   expect last.hoped_for == practice.saving(Game(season()), [:putting], 20)
-  expect last.gains is none and last.verdict == :too_few
+  expect last.shift is none and last.verdict == :too_few
 }
 
 test "the saving that she hoped for goes by the plan's share" {
@@ -66,7 +66,7 @@ test "a round counts from its sixth hole, even if she finished none" {
 
   report = Report(plan_from(4), season() + [june_round(picked_up, 9)])
   expect tallies(report) == "3: 54 of 135, 6: 16 of 191"
-  expect report.gains == Gains { before: -4.50, during: 2.46 }
+  expect report.shift == Shift { earlier: -4.50, recent: 2.46 }
 }
 
 test "twice the standard error is enough for a plan, and less isn't" {
@@ -74,7 +74,7 @@ test "twice the standard error is enough for a plan, and less isn't" {
     each((6, 2, Verdict.improving), (2, 6, Verdict.slipping), (5, 2, Verdict.steady))
   rounds = [1, 2, 3, 4].map(day => putting_round(day, if day < 3 { before } else { during }))
   report = Report(plan_from(3), rounds)
-  expect report.gains?.change().units == 100 * (before - during) and report.verdict == verdict
+  expect report.shift?.change().units == 100 * (before - during) and report.verdict == verdict
 }
 
 type Day = Int where 1 <= it <= 16

@@ -3,7 +3,8 @@ import ./confidence { confidence_in }
 import ./game { Game }
 import ./helpers { round_of }
 import ./practice
-import ./trend { Verdict, trends }
+import ./spell { Verdict }
+import ./trend { trends }
 
 test "the analysis finds the habits that the sample's golfer was given" {
   rounds = sample_season()
@@ -17,7 +18,7 @@ test "the analysis finds the habits that the sample's golfer was given" {
 
   // Her drives have drifted, but by only two standard errors, which could be luck.
   driving = found[Int(Area.driving)]
-  expect (driving.change(), driving.verdict) == (-1.42, Verdict.steady)
+  expect (driving.shift.change(), driving.verdict) == (-1.42, Verdict.steady)
 }
 
 test "the sample shows an abandoned hole" {

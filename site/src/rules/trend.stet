@@ -1,39 +1,23 @@
 // Tells which parts of her game are improving, by comparing her recent rounds with those before.
-// Both halves are measured by one yardstick, so a difference between them is a change in her play.
 import ./area { Area }
-import ./gains { Strokes, Yardstick, rounded, total }
+import ./gains { Strokes, Yardstick, rounded }
 import ./game { Game }
 import ./precise { Precise, precise }
 import ./round { Round, latest }
+import ./spell { Shift, Spell, Verdict, is_long_enough, judge, merge, spell_in }
 import ./step { count_played }
 
 pub const least_rounds = 4
 pub const most_rounds = 20
-pub const least_holes = 6
-pub const least_shots = 10
 
-// A change has to be this large to be worth a mention, however steady it is.
-const least_change = 0.25
-
-// It also has to be over this many standard errors. Luck has six parts of the game to try, and gets
-// past this in one of them for about one golfer in twenty.
+// A change has to be over this many standard errors. Luck has six parts of the game to try, and
+// gets past this in one of them for about one golfer in twenty.
 const least_errors = 2.7
 
-pub type Verdict = improving | slipping | steady | too_few
+pub data Trend { key area: Area, dots: List<Dot>, shift: Shift, verdict: Verdict }
 
-// Every figure is the strokes gained in 18 holes.
-pub data Trend {
-  key area: Area,
-  by_round: List<Strokes>,
-  precise_by_round: List<Precise>,  // The same figures, for reading out in tenths.
-  earlier: Strokes,
-  recent: Strokes,
-  verdict: Verdict,
-}
-
-pub fn Trend.change(self) -> Strokes { @recent - @earlier }
-
-pub fn is_long_enough(round: Round) -> Bool { count_played(round) >= least_holes }
+// One round's strokes gained in 18 holes. It's shown in hundredths, and read out in tenths.
+pub data Dot { shown: Strokes, spoken: Precise }
 
 // The latest rounds that are long enough to compare, from rounds that are oldest first.
 pub fn comparable(rounds: [Round]) -> List<Round> {
@@ -67,52 +51,23 @@ fn compare(counted: [Round]) -> List<Trend> {
   if counted.size < least_rounds { return [] }
 
   yardstick = Game(counted).yardstick
-  Area.all.map(area => trend(counted, count_earlier(counted.size), area, yardstick, least_errors))
+  Area.all.map(area => trend(counted, area, yardstick))
 }
 
-// Compares the rounds from `middle` on with those before it. A change counts if it's over `errors`
-// standard errors.
-pub fn trend(rounds: [Round], middle: Int, area: Area, yardstick: Yardstick, errors: F64) -> Trend {
-  require 0 < middle < rounds.size
-
-  spells = rounds.map(round => Spell {
-    gains: yardstick.gains_in(round, area),
-    holes: count_played(round),
-  })
-
+fn trend(rounds: [Round], area: Area, yardstick: Yardstick) -> Trend {
+  spells = rounds.map(round => spell_in(round, area, yardstick))
+  middle = count_earlier(spells.size)
   (earlier, recent) = (merge(spells[..middle]), merge(spells[middle..]))
 
   Trend {
     area,
-    by_round: spells.map(spell => rounded(spell.per_round())),
-    precise_by_round: spells.map(spell => precise(spell.per_round())),
-    earlier: rounded(earlier.per_round()),
-    recent: rounded(recent.per_round()),
-    verdict: judge(earlier, recent, errors: errors),
+    dots: spells.map(dot_for),
+    shift: Shift(earlier, recent),
+    verdict: judge(earlier, recent, least_errors),
   }
 }
 
-// The gains in one part of the game over some holes.
-type Spell { gains: List<Strokes>, holes: Int }
-
-fn merge(spells: [Spell]) -> Spell {
-  Spell { gains: spells.flat_map(spell => spell.gains), holes: spells.sum(spell => spell.holes) }
-}
-
-fn Spell.per_round(self) -> F64 { F64(total(@gains)) * 18.0 / F64(@holes) }
-
-// How far luck alone would move `per_round`, as a variance, going by how much the shots differ.
-fn Spell.variance(self) -> F64 {
-  mean = F64(total(@gains)) / F64(@gains.size)
-  scale = 18.0 / F64(@holes)
-  @gains.sum(gain => (F64(gain) - mean) * (F64(gain) - mean)) * scale * scale
-}
-
-fn judge(earlier: Spell, recent: Spell, errors: F64 = least_errors) -> Verdict {
-  if min(earlier.gains.size, recent.gains.size) < least_shots { return :too_few }
-
-  change = recent.per_round() - earlier.per_round()
-  noise = errors * (earlier.variance() + recent.variance()).sqrt()
-  if change.abs() <= max(noise, least_change) { return :steady }
-  if change > 0.0 { :improving } else { :slipping }
+fn dot_for(spell: Spell) -> Dot {
+  gained = spell.per_round()
+  Dot { shown: rounded(gained), spoken: precise(gained) }
 }

@@ -5,7 +5,7 @@ import ../analysis
 import ../diary
 import ../rules/plan { Plan, most_before }
 import ../rules/report { Report, Tally, least_rounds }
-import ../rules/trend { least_holes, least_shots }
+import ../rules/spell { least_holes, least_shots }
 import ./plan_dialog { LastDayDialog }
 import ./verdict_badge { VerdictBadge }
 import ./words { signed, tenths }
@@ -42,10 +42,10 @@ view PlanCard(plan: Plan) {
       </div>
       <p class="dates muted">{dates(plan)}</p>
     </div>
-    if @report.gains is some(gains) {
+    if @report.shift is some(shift) {
       <p class="result">
-        <strong>{signed(gains.change())}</strong>
-        " a round, from {signed(gains.before)} to {signed(gains.during)}"
+        <strong>{signed(shift.change())}</strong>
+        " a round, from {signed(shift.earlier)} to {signed(shift.recent)}"
       </p>
     }
     <p class="hope">

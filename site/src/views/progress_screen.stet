@@ -3,7 +3,8 @@ import icons { Icon }
 import ../analysis
 import ../diary
 import ../rules/round { Round }
-import ../rules/trend { Trend, Verdict, comparable, count_earlier, least_holes, least_rounds }
+import ../rules/spell { Verdict, least_holes }
+import ../rules/trend { Trend, comparable, count_earlier, least_rounds }
 import ./plan_list { PlanList }
 import ./trend_chart { TrendChart, shared_limit }
 import ./verdict_badge { VerdictBadge }
@@ -57,8 +58,8 @@ view TrendCard(trend: Trend, rounds: List<Round>, limit: Int) {
       <VerdictBadge verdict={trend.verdict} too_few="Too few shots"/>
     </div>
     <p class="change">
-      <strong>{signed(trend.change())}</strong>
-      " a round, from {signed(trend.earlier)} to {signed(trend.recent)}"
+      <strong>{signed(trend.shift.change())}</strong>
+      " a round, from {signed(trend.shift.earlier)} to {signed(trend.shift.recent)}"
     </p>
     <TrendChart trend={trend} rounds={rounds} limit={limit}/>
   </article>

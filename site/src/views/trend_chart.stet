@@ -24,12 +24,12 @@ pub view TrendChart(trend: Trend, rounds: List<Round>, limit: Int) {
 
   slot = (right - left) / F64(rounds.size)
   divide = left + slot * F64(count_earlier(rounds.size))
-  (earlier, recent) = (height(trend.earlier, limit), height(trend.recent, limit))
+  (earlier, recent) = (height(trend.shift.earlier, limit), height(trend.shift.recent, limit))
 
   <svg
     viewBox="0 0 320 162"
     role="group"
-    aria-label="Strokes gained in each round: {trend.precise_by_round.map(tenths).join(", ")}"
+    aria-label="Strokes gained in each round: {trend.dots.map(dot => tenths(dot.spoken)).join(", ")}"
     data-verdict={trend.verdict.name}
   >
     <rect class="recent-half" x={divide} y="4" width={right - divide} height="136" rx="6"/>
@@ -40,7 +40,7 @@ pub view TrendChart(trend: Trend, rounds: List<Round>, limit: Int) {
     <path class="average earlier" d="M{left + 4.0} {earlier}H{divide - 4.0}"/>
     <path class="average recent" d="M{divide + 4.0} {recent}H{right - 4.0}"/>
     for position, round in rounds key round.id {
-      gained = trend.by_round[position]
+      gained = trend.dots[position].shown
       told = "{round.course}, {locale.date(round.date)}: {signed(gained)}"
       <circle
         id={dot_id(position)}
@@ -66,6 +66,6 @@ fn height(gained: Strokes, limit: Int) -> F64 {
 
 // The charts share one scale, so that a change in one can be compared with a change in another.
 pub fn shared_limit(trends: [Trend]) -> Int {
-  largest = trends.flat_map(trend => trend.by_round).map(gained => gained.abs()).max() else 0.00
+  largest = trends.flat_map(trend => trend.dots).map(dot => dot.shown.abs()).max() else 0.00
   max(1, largest.to_int(:ceiling))
 }

@@ -1,6 +1,6 @@
 // Says whether a part of her game has changed.
 import icons { Icon }
-import ../rules/trend { Verdict }
+import ../rules/spell { Verdict }
 
 // `too_few` is what to say when there's too little to go by.
 pub view VerdictBadge(verdict: Verdict, too_few: Str) {
