@@ -14,11 +14,11 @@ pub const least_rounds = 2
 const least_errors = 2.0
 
 // A side's rounds, and its misses and shots in the plan's part of the game.
-pub data Tally { rounds: Int, misses: Int, shots: Int }
+pub data SideTotals { rounds: Int, misses: Int, shots: Int }
 
 pub data Report {
-  before: Tally,
-  during: Tally,
+  before: SideTotals,
+  during: SideTotals,
   hoped_for: Precise?,
   shift: Shift?,  // It's against a game that's learned from both sides.
   verdict: Verdict,
@@ -51,8 +51,8 @@ pub proof fn own_rounds_decide(plan: Plan, one: [Round], other: [Round]) {
 fn compare(plan: Plan, sides: Sides) -> Report {
   (before, during) = (sides.before, sides.during)
   var report = Report {
-    before: tally(before, plan.area),
-    during: tally(during, plan.area),
+    before: total_side(before, plan.area),
+    during: total_side(during, plan.area),
     hoped_for: if before.is_empty() {
       none
     } else {
@@ -75,7 +75,7 @@ fn compare(plan: Plan, sides: Sides) -> Report {
   report
 }
 
-fn tally(rounds: [Round], area: Area) -> Tally {
+fn total_side(rounds: [Round], area: Area) -> SideTotals {
   steps = rounds.flat_map(steps_in).filter(step => area_of(step.from) == area)
-  Tally { rounds: rounds.size, misses: steps.count(is_miss), shots: steps.size }
+  SideTotals { rounds: rounds.size, misses: steps.count(is_miss), shots: steps.size }
 }

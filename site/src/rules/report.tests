@@ -1,27 +1,27 @@
 import ./choice { Choice }
 import ./helpers { AnyHole, june, june_round, plan_from, putting_round, season }
 
-fn tallies(report: Report) -> Text {
+fn side_totals(report: Report) -> Text {
   [report.before, report.during].map(it => "{it.rounds}: {it.misses} of {it.shots}").join(", ")
 }
 
 test "her putting plan worked" {
   report = Report(plan_from(4), season())
-  expect tallies(report) == "3: 54 of 135, 5: 10 of 185"
+  expect side_totals(report) == "3: 54 of 135, 5: 10 of 185"
   expect report.hoped_for is some(saving) and 1.55 <= saving < 1.65
   expect report.shift == Shift { earlier: -5.04, recent: 2.96 } and report.verdict == :improving
 }
 
 test "her approach shots didn't change" {
   report = Report(Plan { ..plan_from(4), area: :approach }, season())
-  expect tallies(report) == "3: 9 of 54, 5: 15 of 90"
+  expect side_totals(report) == "3: 9 of 54, 5: 15 of 90"
   expect report.shift?.change() == 0.00 and report.verdict == :steady
 }
 
 test "a plan that has ended is measured against its own rounds alone" {
   plan = plan_from(4, last_day: 5)
   report = Report(plan, season())
-  expect tallies(report) == "3: 54 of 135, 2: 4 of 74"
+  expect side_totals(report) == "3: 54 of 135, 2: 4 of 74"
   expect report.shift == Shift { earlier: -3.42, recent: 4.58 } and report.verdict == :improving
 
   expect Report(plan, season().filter(round => round.date != june(7))) == report
@@ -44,11 +44,11 @@ test "it's too soon to say until each side has ten shots" {
 
 test "a figure that needs an empty side is left out" {
   first = Report(plan_from(1), season())
-  expect tallies(first) == "0: 0 of 0, 8: 64 of 320"
+  expect side_totals(first) == "0: 0 of 0, 8: 64 of 320"
   expect first.hoped_for is none and first.shift is none and first.verdict == :too_few
 
   last = Report(plan_from(9), season())
-  expect tallies(last) == "8: 64 of 320, 0: 0 of 0"
+  expect side_totals(last) == "8: 64 of 320, 0: 0 of 0"
   expect last.hoped_for == practice.saving(Game(season()), [:putting], 20)
   expect last.shift is none and last.verdict == :too_few
 }
@@ -65,7 +65,7 @@ test "a round counts from its sixth hole, even if she finished none" {
     == Report(plan_from(4), season())
 
   report = Report(plan_from(4), season() + [june_round(picked_up, 9)])
-  expect tallies(report) == "3: 54 of 135, 6: 16 of 191"
+  expect side_totals(report) == "3: 54 of 135, 6: 16 of 191"
   expect report.shift == Shift { earlier: -4.50, recent: 2.46 }
 }
 
@@ -111,7 +111,7 @@ test "a golfer who mends her chipping after 30 poor rounds sees that it worked, 
   rounds = List.filled_by(40, number => chipping_round(number, if number < 30 { 9 } else { 1 }))
   plan = Plan { ..plan_from(1), area: :short_game, start: rounds[30].date }
   report = Report(plan, rounds)
-  expect report.verdict == :improving and tallies(report) == "10: 180 of 210, 10: 20 of 130"
+  expect report.verdict == :improving and side_totals(report) == "10: 180 of 210, 10: 20 of 130"
 
   lately = Game(Choice.since(plan.start).pick(rounds))
   expect Game(rounds).usual_round() == 73.00 and lately.usual_round() == 67.00

@@ -4,7 +4,7 @@ import locale
 import ../analysis
 import ../diary
 import ../rules/plan { Plan, most_before }
-import ../rules/report { Report, Tally, least_rounds }
+import ../rules/report { Report, SideTotals, least_rounds }
 import ../rules/spell { least_holes, least_shots }
 import ./plan_dialog { LastDayDialog }
 import ./verdict_badge { VerdictBadge }
@@ -57,8 +57,8 @@ view PlanCard(plan: Plan) {
       }
     </p>
     <dl class="sides">
-      <Side name="Before" tally={@report.before}/>
-      <Side name="During" tally={@report.during}/>
+      <Side name="Before" totals={@report.before}/>
+      <Side name="During" totals={@report.during}/>
     </dl>
     if @report.verdict == :too_few {
       <p class="muted">
@@ -93,14 +93,14 @@ view PlanButtons(plan: Plan) {
   }
 }
 
-view Side(name: Str, tally: Tally) {
+view Side(name: Str, totals: SideTotals) {
   <div>
     <dt>{name}</dt>
-    if tally.rounds == 0 {
+    if totals.rounds == 0 {
       <dd>"No rounds"</dd>
     } else {
-      <dd>{tally.rounds.with_noun("round", "rounds")}</dd>
-      <dd>"Missed {tally.misses.with_commas()} of {tally.shots.with_commas()}"</dd>
+      <dd>{totals.rounds.with_noun("round", "rounds")}</dd>
+      <dd>"Missed {totals.misses.with_commas()} of {totals.shots.with_commas()}"</dd>
     }
   </div>
 }

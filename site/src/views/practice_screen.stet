@@ -6,12 +6,12 @@ import ../rules/practice { Opportunity, is_worth_advising }
 import ../rules/precise { Precise }
 import ./chosen_rounds { RoundChooser }
 import ./method { Method }
-import ./verdict { Verdict }
+import ./recommendation { Recommendation }
 import ./words { tenths }
 
 pub view PracticeScreen() {
   <RoundChooser/>
-  <Verdict/>
+  <Recommendation/>
   if analysis.game.holes_played() > 0 {
     <Totals/>
     <Ranking/>

@@ -1,4 +1,4 @@
-.verdict {
+.recommendation {
   position: relative;
   overflow: hidden;
   padding: clamp(1.5rem, 4vw, 3rem);
@@ -49,7 +49,7 @@ h1 em { display: block; color: #f3d477; }
 }
 
 @media (max-width: 760px) {
-  .verdict { padding-bottom: 9rem; }
+  .recommendation { padding-bottom: 9rem; }
   .answer { max-width: none; }
   .landscape { width: 15rem; }
 }

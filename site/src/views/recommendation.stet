@@ -7,11 +7,11 @@ import ./chosen_rounds { AllRoundsButton }
 import ./plan_dialog { PlanDialog }
 import ./words { tenths }
 
-pub view Verdict() {
+pub view Recommendation() {
   var is_planning = false
   live best = practice.best_practice(analysis.game, analysis.mended)
 
-  <section class="verdict">
+  <section class="recommendation">
     <Landscape/>
     <div class="answer">
       if @best is some(area) {
