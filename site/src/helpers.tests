@@ -50,7 +50,7 @@ pub fn set_last_day(tab: BrowserTab, day: Str) {
 
 // What the plans say, in the order that they're listed.
 pub fn plan_lines(tab: BrowserTab) -> List<Text> {
-  tab.texts(css(".plan :is(h3, .badge, .dates, .result, .hope, dd)"))
+  tab.texts(css(".plan :is(h3, .badge, .dates, .change, .hope, dd)"))
 }
 
 pub fn start_round(tab: BrowserTab, course: Str, holes: Str = "18") {

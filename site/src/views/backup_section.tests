@@ -114,7 +114,7 @@ test "a backup from before there were plans restores its rounds, and leaves her 
   restore_from(tab, "\{\"golf_rounds\":{json.encode(golf.season())}}".bytes)
   expect tab.is_visible("Added 5 rounds.")
   tab.visit("/?screen=progress")
-  expect tab.texts(css(".result")) == ["+8.00 a round, from −5.04 to +2.96"]
+  expect tab.texts(css(".plan .change")) == ["+8.00 a round, from −5.04 to +2.96"]
 }
 
 test "restoring adds just the plans that she lacks, even from the sample" {

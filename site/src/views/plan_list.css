@@ -11,8 +11,6 @@
 .plan { --gap: 0.75rem; align-content: start; margin: 0; border-radius: 0.9rem; }
 .plan :is(h3, p, dl, dd) { margin: 0; }
 .plan h3 { font-size: 1.25rem; }
-.result { color: var(--muted-foreground); font-size: 0.9rem; }
-.result strong { color: var(--foreground); font: 400 1.7rem var(--font-heading); }
 .buttons { --gap: 0.4rem; margin-top: auto; }
 .sides { display: grid; grid-template-columns: 1fr 1fr; gap: 0.5rem; }
 .sides > div { display: block; padding: 0.6rem 0.75rem; border-radius: var(--radius); background: var(--muted); }

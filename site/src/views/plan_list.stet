@@ -7,8 +7,9 @@ import ../rules/plan { Plan, most_before }
 import ../rules/report { Report, SideTotals, least_rounds }
 import ../rules/spell { least_holes, least_shots }
 import ./plan_dialog { LastDayDialog }
+import ./shift_line { ShiftLine }
 import ./verdict_badge { VerdictBadge }
-import ./words { signed, tenths }
+import ./words { tenths }
 
 pub view PlanList() {
   <section id="plans" tabindex="-1">
@@ -42,12 +43,7 @@ view PlanCard(plan: Plan) {
       </div>
       <p class="dates muted">{dates(plan)}</p>
     </div>
-    if @report.shift is some(shift) {
-      <p class="result">
-        <strong>{signed(shift.change())}</strong>
-        " a round, from {signed(shift.earlier)} to {signed(shift.recent)}"
-      </p>
-    }
+    if @report.shift is some(shift) { <ShiftLine shift={shift}/> }
     <p class="hope">
       if @report.hoped_for is some(saving) {
         "You hoped to save " <strong>{tenths(saving)}</strong>

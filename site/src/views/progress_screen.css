@@ -6,5 +6,3 @@
 
 .card { --gap: 0.5rem; margin: 0; border-radius: 0.9rem; }
 .card h2 { font-size: 1.25rem; }
-.change { color: var(--muted-foreground); font-size: 0.9rem; }
-.change strong { color: var(--foreground); font: 400 1.7rem var(--font-heading); }

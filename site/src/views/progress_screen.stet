@@ -6,9 +6,9 @@ import ../rules/round { Round }
 import ../rules/spell { Verdict, least_holes }
 import ../rules/trend { Trend, comparable, count_earlier, least_rounds }
 import ./plan_list { PlanList }
+import ./shift_line { ShiftLine }
 import ./trend_chart { TrendChart, shared_limit }
 import ./verdict_badge { VerdictBadge }
-import ./words { signed }
 
 pub view ProgressScreen() {
   live rounds = comparable(diary.rounds)
@@ -57,10 +57,7 @@ view TrendCard(trend: Trend, rounds: List<Round>, limit: Int) {
       <h2>{trend.area.label}</h2>
       <VerdictBadge verdict={trend.verdict} too_few="Too few shots"/>
     </div>
-    <p class="change">
-      <strong>{signed(trend.shift.change())}</strong>
-      " a round, from {signed(trend.shift.earlier)} to {signed(trend.shift.recent)}"
-    </p>
+    <ShiftLine shift={trend.shift}/>
     <TrendChart trend={trend} rounds={rounds} limit={limit}/>
   </article>
 }
