@@ -11,7 +11,7 @@ import ./rules/course { copy_pars }
 import ./rules/hole { Change }
 import ./rules/plan { Plan, latest_first }
 import ./rules/practice { Percent }
-import ./rules/round { Length, Par, Round, blank_round, in_order }
+import ./rules/round { LastPutts, Length, Par, Round, blank_round, in_order }
 import ./rules/sample
 import ./rules/shorthand { Closing }
 import ./rules/shot { Surface }
@@ -91,11 +91,10 @@ pub fn log_line(id: HoleId, line: Str, first_surface: Surface, button: Closing) 
   )
 }
 
-// Returns the positions of the holes that it finished.
-pub fn give_last_putts(id: Str, typing_on: Size?) -> List<Size> {
-  var finished = List<Size>()
-  @shown_rounds.change(id, round => finished = round.give_last_putts(typing_on))
-  finished
+pub fn give_last_putts(id: Str, typing_on: Size?) -> LastPutts {
+  var putts = LastPutts {}
+  @shown_rounds.change(id, round => putts = round.give_last_putts(typing_on))
+  putts
 }
 
 pub fn choose_par(id: HoleId, par: Par?) {

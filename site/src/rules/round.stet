@@ -112,18 +112,28 @@ pub fn Round.next_open(self, start: Size) -> Size? {
   none
 }
 
-// Gives the next putt on each open hole whose last shot is on the green, and returns their
-// positions. It leaves out the hole that she's typing on, which has shots still to come.
-pub fn Round.give_last_putts(edit self, typing_on: Size?) -> List<Size> {
+// What became of a round's holes whose last shot was on the green.
+pub data LastPutts {
+  finished: List<Size> = [],       // The positions of those that were given a putt.
+  held_open: Size? = none,         // The one that was left because she's typing on it.
+  is_any_picked_up: Bool = false,  // Whether one was left because she had picked up.
+}
+
+// Gives the next putt on each open hole whose last shot is on the green. It leaves out the hole
+// that she's typing on, which has shots still to come.
+pub fn Round.give_last_putts(edit self, typing_on: Size?) -> LastPutts {
   spec before = old @holes
 
   // It names just those holes, in order, and changes nothing but them.
   claim every position: Size {
-    result.has(position)
+    result.finished.has(position)
       == (position < before.size and position != typing_on and is_open_on_green(before[position]))
   }
 
-  claim every later in 1..result.size { result[later - 1] < result[later] }
+  claim every later in 1..result.finished.size {
+    result.finished[later - 1] < result.finished[later]
+  }
+
   claim identical(self, Round { ..old self, holes: @holes }) and @holes.size == before.size
   claim every position, hole in before {
     if position != typing_on and is_open_on_green(hole) {
@@ -138,21 +148,38 @@ pub fn Round.give_last_putts(edit self, typing_on: Size?) -> List<Size> {
     if hole.play.ending != :open { @holes[position] == hole }
   }
 
-  var finished = List<Size>()
-  for position in 0..@holes.size {
-    if position == typing_on { continue }
-    edit play = @holes[position].play
-
-    // `apply` refuses a hole that has ended, so one that she picked up on stays without a score.
-    if play.is_last_shot_on_green() and play.apply(:give_putt) { finished.push(position) }
+  // It gives a reason for leaving a hole only where that's what kept it from its putt.
+  claim every position: Size {
+    (result.held_open == position)
+      == (position < before.size and position == typing_on and is_open_on_green(before[position]))
   }
 
-  finished
+  claim result.is_any_picked_up
+    == any hole in before { hole.play.ending == :abandoned and ends_on_green(hole) }
+
+  var putts = LastPutts {}
+  for position in 0..@holes.size {
+    edit play = @holes[position].play
+    if not play.is_last_shot_on_green() { continue }
+
+    match play.ending {
+      :open if position == typing_on => putts.held_open = position
+      :open => if play.apply(:give_putt) { putts.finished.push(position) }
+      :abandoned => putts.is_any_picked_up = true
+      :holed => {}
+    }
+  }
+
+  putts
 }
 
 spec fn is_open_on_green(hole: CardHole) -> Bool {
+  hole.play.ending == :open and ends_on_green(hole)
+}
+
+spec fn ends_on_green(hole: CardHole) -> Bool {
   shots = hole.play.shots
-  hole.play.ending == :open and shots.size > 0 and shots[shots.size - 1].surface == :green
+  shots.size > 0 and shots[shots.size - 1].surface == :green
 }
 
 spec fn has_putt_given(before: CardHole, after: CardHole) -> Bool {

@@ -32,8 +32,16 @@ test "the last putt is given on each open hole that's on the green, however far 
   others = ["140t 15g in", "140t 30r", "140t 15g 10r", "140t 15g x", "140t 15g+1 x", "x"]
   var round = round_of(["140t 999g"] + others + ["1g+1"])
   given = round_of(["140t 999g 2g in"] + others + ["1g+1 2g in"])
-  expect round.give_last_putts(none) == [0, 7] and round == given
-  expect round.give_last_putts(none) == [] and round == given
+  expect round.give_last_putts(none) == LastPutts { finished: [0, 7], is_any_picked_up: true }
+    and round == given
+  expect round.give_last_putts(none) == LastPutts { is_any_picked_up: true } and round == given
+}
+
+test "the hole that she's typing on is named only if it would have been given its putt" {
+  (line, held_open) = each(("140t 15g", some(1)), ("140t 30r", none), ("140t 15g in", none))
+  var round = round_of(["140t 30r x", line])
+  expect round.give_last_putts(1) == LastPutts { held_open }
+  expect round == round_of(["140t 30r x", line])
 }
 
 test "giving the last putts is the same as typing 2g in on those holes" (
@@ -50,7 +58,7 @@ test "giving the last putts is the same as typing 2g in on those holes" (
   }
 
   var round = round_of(typed.map(line => line[..]))
-  expect round.give_last_putts(typing_on) == positions
+  expect round.give_last_putts(typing_on).finished == positions
   expect round == round_of(in_full.map(line => line[..]))
 }
 

@@ -5,7 +5,7 @@ import router
 import widgets/menus { Menu, MenuItem }
 import widgets/toasts
 import ../diary
-import ../rules/round { Round }
+import ../rules/round { LastPutts, Round }
 import ../rules/step { count_played }
 import ./chosen_rounds { GainsNotice }
 import ./hole_panel { HolePanel }
@@ -86,8 +86,11 @@ view RoundMenu(round: Round) {
 }
 
 fn give_last_putts(round: Round) {
-  typing_on = copy shot_form.typing_on
-  numbers = diary.give_last_putts(round.id, typing_on).map(position => "{position + 1}")
+  toasts.show(describe(diary.give_last_putts(round.id, shot_form.typing_on)), duration: 10s)
+}
+
+fn describe(putts: LastPutts) -> Text {
+  numbers = putts.finished.map(position => "{position + 1}")
   var sentences: List<Text> = match numbers {
     [] => []
     [only] => ["Finished hole {only} with a given putt."]
@@ -96,7 +99,7 @@ fn give_last_putts(round: Round) {
     ]
   }
 
-  if typing_on is some(position) and round.holes[position].play.is_last_shot_on_green() {
+  if putts.held_open is some(position) {
     sentences.push(
       "Hole {position + 1} is still open, since you haven't entered what you typed there."
     )
@@ -106,9 +109,9 @@ fn give_last_putts(round: Round) {
     sentences.push("There were no open holes with a last shot on the green.")
   }
 
-  if round.holes.any(hole => hole.play.ending == :abandoned and hole.play.is_last_shot_on_green()) {
+  if putts.is_any_picked_up {
     sentences.push("A hole that you picked up on has to be reopened first.")
   }
 
-  toasts.show(sentences.join(" "), duration: 10s)
+  sentences.join(" ")
 }

@@ -96,6 +96,30 @@ test "what's typed for one hole doesn't follow her to another" {
   expect tab.value("Distance to the hole") == "" and tab.attribute("Tee", "aria-pressed") == "true"
 }
 
+test "what's typed is gone once she has left the hole, or another tab has ended it" {
+  tab = open_round(["140t 15g"])
+  tab.type("Distance to the hole", "8g")
+  if each(true, false) {
+    tab.click("Hole 2")
+    tab.click("Hole 1")
+  } else {
+    open_tab(tab.address()).click("I picked up")
+    wait(1s)
+    tab.click("Reopen the hole")
+  }
+
+  expect tab.value("Distance to the hole") == ""
+  expect give_putts(tab) == "Finished hole 1 with a given putt."
+}
+
+test "what's typed stays while another tab changes the round" {
+  tab = open_round(["140t 15g"])
+  tab.type("Distance to the hole", "8g")
+  log(open_tab("/?screen=rounds&round=round-1&hole=2"), "140t in")
+  wait(1s)
+  expect marks(tab) == "… 1" and tab.value("Distance to the hole") == "8g"
+}
+
 test "an address that's out of date still shows something useful" {
   tab = open_round([], hole: 40)
   expect tab.texts(css("article h2")) == ["Hole 9"]
