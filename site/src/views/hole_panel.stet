@@ -9,9 +9,10 @@ import ../rules/step { is_picked_up_after_penalty }
 import ./hole_sketch { HoleSketch }
 import ./shot_form { ShotForm }
 import ./shot_list { ShotList }
+import ./typing { typing }
 import ./words { signed, tone }
 
-pub view HolePanel(round: Round, position: Size, on.move: Size) {
+pub view HolePanel(round: Round, position: Size, typed: typing, on.move: Size) {
   live id = HoleId { round: round.id, position }
   live hole = round.holes[position].play
 
@@ -31,7 +32,12 @@ pub view HolePanel(round: Round, position: Size, on.move: Size) {
       </div>
       <ShotList hole={@hole} on.change={diary.change_hole(@id, value)}/>
       if @hole.ending == :open {
-        <ShotForm id={@id} hole={@hole} known_length={known_length(round, position, diary.rounds)}/>
+        <ShotForm
+          id={@id}
+          hole={@hole}
+          known_length={known_length(round, position, diary.rounds)}
+          typed={typed}
+        />
       } else {
         <Result hole={@hole}/>
         <div class="row">

@@ -12,19 +12,28 @@ import ./hole_panel { HolePanel }
 import ./round_dialog { RoundDialog }
 import ./round_gains { RoundGains }
 import ./scorecard { Scorecard }
-import ./shot_form
+import ./typing { typing }
 import ./words { against_par, progress }
 
 pub view RoundScreen(id: Str, edit hole_number: Int) {
   live found = diary.find(id)
 
+  // The number comes from the address, so it could be anything.
+  live position = @hole_number.clamp(1, @found?.holes.size else 1) - 1
+  live is_open = @found?.holes[@position].play.ending == :open
+  live typed = typing(if @is_open { @position } else { none })
+
   if @found is some(round) {
-    // The number comes from the address, so it could be anything.
-    position = @hole_number.clamp(1, round.holes.size) - 1
-    <Heading round={round}/>
+    <Heading round={round} typed={@typed}/>
     <GainsNotice/>
-    <Scorecard round={round} selected={position} on.select={@hole_number = value + 1}/>
-    <HolePanel key={position} round={round} position={position} on.move={@hole_number = value + 1}/>
+    <Scorecard round={round} selected={@position} on.select={@hole_number = value + 1}/>
+    <HolePanel
+      key={@position}
+      round={round}
+      position={@position}
+      typed={@typed}
+      on.move={@hole_number = value + 1}
+    />
     if count_played(round) > 0 { <RoundGains round={round}/> }
   } else if diary.exists(id) {
     <div class="empty">
@@ -45,7 +54,7 @@ pub view RoundScreen(id: Str, edit hole_number: Int) {
   }
 }
 
-view Heading(round: Round) {
+view Heading(round: Round, typed: typing) {
   <header>
     <hgroup>
       <h1>{round.course}</h1>
@@ -59,18 +68,22 @@ view Heading(round: Round) {
           "No score. {round.finished_strokes().with_noun("stroke", "strokes")} on {round.count_finished().with_noun("finished hole", "finished holes")}."
         }
       </p>
-      <RoundMenu round={round}/>
+      <RoundMenu round={round} typed={typed}/>
     </div>
   </header>
 }
 
-view RoundMenu(round: Round) {
+view RoundMenu(round: Round, typed: typing) {
   var is_editing = false
+
+  fn give_last_putts() {
+    toasts.show(describe(diary.give_last_putts(round.id, typed.hole)), duration: 10s)
+  }
 
   <Menu class="icon" aria-label="More for this round">
     view label() { <Icon name={icons.ellipsis}/> }
     <MenuItem on.click={@is_editing = true}>"Change its details"</MenuItem>
-    <MenuItem on.click={give_last_putts(round)}>"Give the last putts"</MenuItem>
+    <MenuItem on.click={give_last_putts()}>"Give the last putts"</MenuItem>
     <MenuItem
       on.click={
         diary.delete_round(round)
@@ -83,10 +96,6 @@ view RoundMenu(round: Round) {
   if @is_editing {
     <RoundDialog round={round} on.close={@is_editing = false} on.save={@is_editing = false}/>
   }
-}
-
-fn give_last_putts(round: Round) {
-  toasts.show(describe(diary.give_last_putts(round.id, shot_form.typing_on)), duration: 10s)
 }
 
 fn describe(putts: LastPutts) -> Text {

@@ -4,26 +4,14 @@ import ../diary { HoleId }
 import ../rules/hole { Hole }
 import ../rules/shorthand { Closing, Mistake, letter, likely_surface }
 import ../rules/shot { Distance, Surface, max_distance }
+import ./typing { typing }
 
-// The position of the hole that's showing, while it has typing that she hasn't entered.
-pub var typing_on: Size? = none
-
-pub view ShotForm(id: HoleId, hole: Hole, known_length: Distance?) {
-  var line = ""
+pub view ShotForm(id: HoleId, hole: Hole, known_length: Distance?, typed: typing) {
   var chosen: Surface? = none
   var problem = ""
   live surface = @chosen else likely_surface(hole)
   live offered = if hole.shots.is_empty() and @surface == :tee { known_length } else { none }
-  live has_no_shot = hole.shots.is_empty() and @line.is_blank()
-
-  task mark_typing {
-    run while not @line.is_blank()
-    restart on id
-
-    @typing_on = id.position
-    on_exit(() => @typing_on = none)
-    await sleep(forever)
-  }
+  live has_no_shot = hole.shots.is_empty() and typed.line.is_blank()
 
   fn log(words: Text, button: Closing) {
     // A new shot or a message pushes the controls down. This acts once that has been drawn.
@@ -33,15 +21,19 @@ pub view ShotForm(id: HoleId, hole: Hole, known_length: Distance?) {
       return
     }
 
-    (@line, @chosen, @problem) = ("", none, "")
+    typed.set("")
+    (@chosen, @problem) = (none, "")
   }
 
   fn add() {
-    log(if @line.is_blank() and @offered is some(yards) { "{yards}" } else { @line }, :open)
+    log(
+      if typed.line.is_blank() and @offered is some(yards) { "{yards}" } else { typed.line },
+      :open,
+    )
   }
 
   // A distance that she has typed, but not added, is logged first.
-  fn end(button: Closing) { log(@line, button) }
+  fn end(button: Closing) { log(typed.line, button) }
 
   <form id="shot-form" class="shot-form" on.submit={add()}>
     <h3>"Where did shot {hole.shots.size + 1} start?"</h3>
@@ -63,8 +55,11 @@ pub view ShotForm(id: HoleId, hole: Hole, known_length: Distance?) {
           inputmode="numeric"
           autocomplete="off"
           autofocus
-          value={edit @line}
-          on.input={@problem = ""}
+          value={typed.line}
+          on.input={
+            typed.set(value)
+            @problem = ""
+          }
         />
         <span>{@surface.unit}</span>
       </div>
