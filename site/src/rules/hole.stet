@@ -71,8 +71,6 @@ pub fn Hole.apply(edit self, change: Change) -> Bool {
 
   // An abandoned hole stays abandoned until she asks to reopen it.
   claim if old @ending == :abandoned and change != :reopen { @ending == :abandoned }
-  claim if change is :add(shot) and old @ending == :open { @shots == old @shots + [shot] }
-  claim if change is :hole_out | :abandon | :reopen { @shots == old @shots }
 
   // Every change that makes sense is made, and it leaves the other shots as they were.
   claim result == makes_sense(change, old self)

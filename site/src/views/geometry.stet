@@ -7,8 +7,6 @@ pub fn Point.toward(self, angle: F64, distance: F64) -> Point {
   Point { x: @x + distance * angle.sin(), y: @y + distance * angle.cos() }
 }
 
-pub fn Point.distance_to(self, other: Point) -> F64 { (@x - other.x).hypot(@y - other.y) }
-
 pub fn Point.written(self) -> Text { "{@x.to_fixed(1)} {@y.to_fixed(1)}" }
 
 // An SVG path that bows to one side, as a ball's flight does.

@@ -2,16 +2,17 @@ import test_tabs { css }
 import ../helpers { open_round }
 import ../rules/helpers as golf
 
+fn distance_to_cup(spot: Point) -> F64 { (spot.x - cup.x).hypot(spot.y - cup.y) }
+
 test "every shot is inside the sketch, and only putts are on its green" (shots: List<Shot>) {
   for position, spot in place_shots(shots) {
     expect 9.0 <= spot.x <= 291.0 and 9.0 <= spot.y <= 451.0
-    expect (spot.distance_to(cup) < green_radius) == (shots[position].surface == :green)
+    expect (distance_to_cup(spot) < green_radius) == (shots[position].surface == :green)
   }
 }
 
 test "a longer shot is drawn further from the cup" {
-  distances =
-    place_shots(golf.hole_of("380t 150w 20s 30g 3g").shots).map(spot => spot.distance_to(cup))
+  distances = place_shots(golf.hole_of("380t 150w 20s 30g 3g").shots).map(distance_to_cup)
   expect distances == distances.sorted().reversed()
 }
 
