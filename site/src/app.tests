@@ -15,11 +15,11 @@ test "the first screen sets the sample's advice against its golfer's hunch" {
 test "a new golfer types three holes, and gets her first advice" {
   tab = open_tab("/")
   start_round(tab, "Heath")
-  log(tab, "380t 140f 12g given")
-  tab.click("On to hole 2")
-  log(tab, "380t+1 140r 15r 12g 2g in")
-  tab.click("On to hole 3")
-  log(tab, "380t 140f 15r 5g 2g in")
+  for line in ["380t 140f 12g given", "380t+1 140r 15r 12g 2g in", "380t 140f 15r 5g 2g in"] {
+    log(tab, line)
+    tab.press("enter")
+  }
+
   expect marks(tab) == "4 6 5"
 
   tab.click("Practice")
